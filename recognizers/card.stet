@@ -1,0 +1,93 @@
+// Recognizes card numbers: 13 to 19 digits with a valid check digit, written in one piece or in
+// groups with a space or a hyphen between them.
+
+import ../hold { Hold }
+
+type Digit = Int where 0 <= it <= 9
+
+// Only a number's last group may be shorter, or rows of small numbers would pass for cards.
+const min_group_size = 4
+
+// The lengths that cards come in. These leave out Unix times, and times like 20270106120000.
+table lengths(first_digit: Digit) -> (Int, Int) {
+  0    => (0, 0)
+  1    => (15, 15)
+  2    => (16, 19)
+  else => (13, 19)
+}
+
+// Luhn's sum doubles every second digit from the right. The right end isn't known until the number
+// is over, so this also keeps the sum as it would be with the other digits doubled.
+type Luhn { sum: Digit = 0, other_sum: Digit = 0 }
+
+fn Luhn.add(edit self, digit: Digit) {
+  doubled = if digit < 5 { 2 * digit } else { 2 * digit - 9 }
+  (@sum, @other_sum) = ((@other_sum + digit) % 10, (@sum + doubled) % 10)
+}
+
+// Text that starts at a group of digits, and could still grow into a card number.
+type Candidate {
+  first_digit: Digit,
+  size: Size = 0,
+  digits: Size = 0,
+  luhn: Luhn = Luhn {},
+  overlaps_counted_card: Bool = false,
+}
+
+fn Candidate.is_card(self) -> Bool {
+  (shortest, longest) = lengths(@first_digit)
+  shortest <= @digits <= longest and @luhn.sum == 0
+}
+
+fn Candidate.has_room(self) -> Bool { @digits < lengths(@first_digit).1 }
+
+pub type Cards {
+  pub readonly found: Int = 0,
+  // Any group may start a card, as the second does in "1234 4111 1111 1111 1111". Oldest first.
+  candidates: List<Candidate> = [],
+  group_size: Size = 0,
+}
+
+pub fn Cards.new() -> Cards { Cards {} }
+
+pub fn Cards.doubt(self) -> Size { @candidates.first()?.size else 0 }
+
+// Reads the stream's next byte, before the hold does.
+pub fn Cards.read(edit self, byte: u8, edit hold: Hold) {
+  if byte.is_digit() {
+    @add_digit(Int(byte) - '0')
+  } else {
+    if @group_size > 0 { @mask_card(edit hold) }
+    if byte is ' ' | '-' and @group_size >= min_group_size {
+      @candidates.retain(candidate => candidate.has_room())
+    } else {
+      @candidates.clear()
+    }
+
+    @group_size = 0
+  }
+
+  for edit candidate in @candidates { candidate.size += 1 }
+}
+
+fn Cards.add_digit(edit self, digit: Digit) {
+  if @group_size == 0 { @candidates.push(Candidate { first_digit: digit }) }
+  @group_size += 1
+  @candidates.retain(candidate => candidate.has_room())
+  for edit candidate in @candidates {
+    candidate.digits += 1
+    candidate.luhn.add(digit)
+  }
+}
+
+// Masks the longest card that ends here, if there is one.
+fn Cards.mask_card(edit self, edit hold: Hold) {
+  card = @candidates.first_where(candidate => candidate.is_card()) else return
+  hold.mask_last(card.size)
+
+  // Two cards in a row can have a third valid number across their join, which isn't another card.
+  if @candidates.any(candidate => candidate.is_card() and not candidate.overlaps_counted_card) {
+    @found += 1
+    for edit candidate in @candidates { candidate.overlaps_counted_card = true }
+  }
+}
