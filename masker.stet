@@ -16,6 +16,12 @@ pub data Counts {
   overflows: Int = 0,
 }
 
+pub data Status {
+  counts: Counts,
+  // How many bytes of the stream are being held back.
+  held: Size,
+}
+
 // The state of one stream.
 pub type Masker { hold: Hold, cards: Cards = Cards() }
 
@@ -43,12 +49,10 @@ export fn Masker.finish(edit self) -> List<u8> {
   out
 }
 
-export fn Masker.counts(self) -> Counts {
-  Counts { cards: @cards.found, overflows: @hold.overflows }
+export fn Masker.status(self) -> Status {
+  counts = Counts { cards: @cards.found, overflows: @hold.overflows }
+  Status { counts, held: @hold.size() }
 }
-
-// How many bytes of the stream are being held back.
-export fn Masker.held(self) -> Size { @hold.size() }
 
 // Shows a byte to every recognizer, and returns whether it's already known to be secret.
 fn Masker.recognize(edit self, byte: u8) -> Bool {

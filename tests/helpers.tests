@@ -7,11 +7,11 @@ pub fn run(chunks: [[u8]], limit: Size = default_hold_limit) -> Outcome {
   var masker = Masker(limit), text = List<u8>()
   for chunk in chunks {
     text.append(masker.feed(chunk))
-    expect masker.held() <= limit
+    expect masker.status().held <= limit
   }
 
   text.append(masker.finish())
-  Outcome { text, counts: masker.counts() }
+  Outcome { text, counts: masker.status().counts }
 }
 
 // Masks a text, and checks that it comes out the same wherever it's cut. A mask is shown as █.

@@ -1,0 +1,3 @@
+module logmask
+
+go 1.24

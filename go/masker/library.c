@@ -1,0 +1,2 @@
+#include "lib/masker_rt.c"
+#include "lib/masker_try.c"

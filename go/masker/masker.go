@@ -1,0 +1,153 @@
+// Package masker masks passwords, tokens, card numbers and private keys in a stream of log bytes.
+// It's a thin layer over the Stet library, which has to be built into lib/ first (see README.md).
+package masker
+
+// #cgo LDFLAGS: ${SRCDIR}/lib/libmasker.a
+// #include <stdlib.h>
+// #include "lib/masker.h"
+import "C"
+
+import (
+	"bytes"
+	_ "embed"
+	"errors"
+	"fmt"
+	"runtime"
+	"sync"
+	"unsafe"
+)
+
+// Go's cache doesn't look at an archive in LDFLAGS. This makes it notice each new build of one.
+//
+//go:embed lib/libmasker.a
+var _ string
+
+// DefaultHoldLimit is a holding limit that real passwords and host names don't reach.
+const DefaultHoldLimit = int(C.masker_default_hold_limit)
+
+// ErrClosed is what a Masker returns after Close.
+var ErrClosed = errors.New("masker: closed")
+
+// Counts says how many secrets of each kind have been masked. Finds that share a mask each count.
+type Counts struct {
+	Cards int64 `json:"cards"`
+	// Stretches of doubtful text that were masked because they outgrew the holding limit.
+	Overflows int64 `json:"overflows"`
+}
+
+// Status describes a stream so far.
+type Status struct {
+	Counts Counts
+	// How many bytes are being held back.
+	Held int
+}
+
+// A Masker masks one stream. Goroutines may share it, but the order of its chunks is up to them.
+type Masker struct {
+	mutex sync.Mutex
+	// The library keeps pointers into these, so they're in C's memory.
+	heap   *C.masker_Heap
+	handle *C.masker_Masker
+	// Set once the Masker is closed or a call has stopped. Nothing is released after that.
+	err error
+}
+
+// New returns a Masker that never holds back more than holdLimit bytes. Close it to free its memory.
+func New(holdLimit int) (*Masker, error) {
+	if holdLimit < 0 {
+		return nil, fmt.Errorf("masker: the holding limit is negative: %d", holdLimit)
+	}
+	m := &Masker{
+		heap:   (*C.masker_Heap)(C.calloc(1, C.sizeof_masker_Heap)),
+		handle: (*C.masker_Masker)(C.calloc(1, C.sizeof_masker_Masker)),
+	}
+	err := m.call(func() C.masker_TryStatus {
+		return C.masker_try_Masker_new(m.heap, C.int64_t(holdLimit), m.handle)
+	})
+	if err != nil {
+		m.Close()
+		return nil, err
+	}
+	return m, nil
+}
+
+// Feed takes the stream's next chunk, and returns the masked text that's ready to be sent.
+// It neither keeps nor changes the chunk.
+func (m *Masker) Feed(chunk []byte) ([]byte, error) {
+	input := C.masker_Bytes{data: (*C.uint8_t)(unsafe.SliceData(chunk)), size: C.size_t(len(chunk))}
+	return m.text(func(list *C.masker_U8List) C.masker_TryStatus {
+		return C.masker_try_Masker_feed(m.heap, m.handle, input, list)
+	})
+}
+
+// Finish ends the stream, and returns the last of the masked text. Don't use it as a flush:
+// a secret that's cut in two by Finish isn't recognized as one.
+func (m *Masker) Finish() ([]byte, error) {
+	return m.text(func(list *C.masker_U8List) C.masker_TryStatus {
+		return C.masker_try_Masker_finish(m.heap, m.handle, list)
+	})
+}
+
+// Status may be called at any point in the stream, and after Finish.
+func (m *Masker) Status() (Status, error) {
+	var status C.masker_Status
+	err := m.call(func() C.masker_TryStatus {
+		return C.masker_try_Masker_status(m.heap, m.handle, &status)
+	})
+	if err != nil {
+		return Status{}, err
+	}
+	return Status{
+		Counts: Counts{
+			Cards:     int64(status.counts.cards),
+			Overflows: int64(status.counts.overflows),
+		},
+		Held: int(status.held),
+	}, nil
+}
+
+// Close frees the Masker's memory, and drops any text that it still holds. It may be repeated.
+func (m *Masker) Close() {
+	m.mutex.Lock()
+	defer m.mutex.Unlock()
+	if m.heap == nil {
+		return
+	}
+	C.masker_free_heap(m.heap)
+	C.free(unsafe.Pointer(m.heap))
+	C.free(unsafe.Pointer(m.handle))
+	m.heap, m.handle, m.err = nil, nil, ErrClosed
+}
+
+// text makes a call that returns bytes, and moves them into Go's memory.
+func (m *Masker) text(export func(*C.masker_U8List) C.masker_TryStatus) ([]byte, error) {
+	var text []byte
+	err := m.call(func() C.masker_TryStatus {
+		var list C.masker_U8List
+		if status := export(&list); status != C.masker_RETURNED {
+			return status
+		}
+		if list.size > 0 {
+			text = bytes.Clone(unsafe.Slice((*byte)(list.data), list.size))
+		}
+		return C.masker_try_drop_U8List(m.heap, &list)
+	})
+	return text, err
+}
+
+// call enters the library. If the call stops, as for lack of memory, the stream's state is lost.
+func (m *Masker) call(export func() C.masker_TryStatus) error {
+	m.mutex.Lock()
+	defer m.mutex.Unlock()
+	if m.err != nil {
+		return m.err
+	}
+
+	// Why a call stopped belongs to the thread, so stay on one.
+	runtime.LockOSThread()
+	defer runtime.UnlockOSThread()
+	if export() != C.masker_RETURNED {
+		m.err = fmt.Errorf("masker: %s", C.GoString(C.masker_stopped()))
+	}
+	return m.err
+}

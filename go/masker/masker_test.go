@@ -1,0 +1,106 @@
+package masker
+
+import (
+	"errors"
+	"math"
+	"strings"
+	"sync"
+	"testing"
+)
+
+const (
+	sample       = "paid 4111 1111 1111 1111, \x00\xff, order 17"
+	maskedSample = "paid [REDACTED], \x00\xff, order 17"
+)
+
+var sampleCounts = Counts{Cards: 1}
+
+func must[T any](value T, err error) T {
+	if err != nil {
+		panic(err)
+	}
+	return value
+}
+
+func mask(limit int, chunks ...string) (string, Counts) {
+	m := must(New(limit))
+	defer m.Close()
+	var text []byte
+	for _, chunk := range chunks {
+		text = append(text, must(m.Feed([]byte(chunk)))...)
+	}
+	text = append(text, must(m.Finish())...)
+	return string(text), must(m.Status()).Counts
+}
+
+func TestEveryCut(t *testing.T) {
+	for cut := range len(sample) + 1 {
+		text, counts := mask(DefaultHoldLimit, sample[:cut], sample[cut:])
+		if text != maskedSample || counts != sampleCounts {
+			t.Errorf("cut at %d: got %q and %+v", cut, text, counts)
+		}
+	}
+}
+
+func TestOverflow(t *testing.T) {
+	text, counts := mask(4, "a 41111, b")
+	if text != "a [REDACTED], b" || counts != (Counts{Overflows: 1}) {
+		t.Errorf("got %q and %+v", text, counts)
+	}
+}
+
+func TestCallerMayReuseItsBuffer(t *testing.T) {
+	m := must(New(DefaultHoldLimit))
+	defer m.Close()
+	buffer := []byte("id 4111")
+	first := must(m.Feed(buffer))
+	if held := must(m.Status()).Held; held != 4 {
+		t.Errorf("held %d bytes", held)
+	}
+	clear(buffer)
+	if text := string(first) + string(must(m.Feed(nil))) + string(must(m.Finish())); text != "id 4111" {
+		t.Errorf("got %q", text)
+	}
+}
+
+func TestBadLimits(t *testing.T) {
+	for _, limit := range []int{-1, math.MaxInt} {
+		if _, err := New(limit); err == nil {
+			t.Errorf("the limit %d was accepted", limit)
+		}
+	}
+}
+
+func TestUseAfterClose(t *testing.T) {
+	m := must(New(DefaultHoldLimit))
+	m.Close()
+	m.Close()
+	if text, err := m.Feed([]byte("a")); text != nil || !errors.Is(err, ErrClosed) {
+		t.Errorf("got %q and %v", text, err)
+	}
+}
+
+func TestGoroutines(t *testing.T) {
+	const goroutines, lines = 8, 500
+	shared := must(New(DefaultHoldLimit))
+	defer shared.Close()
+	var group sync.WaitGroup
+	for range goroutines {
+		group.Add(1)
+		go func() {
+			defer group.Done()
+			for range lines {
+				if text := must(shared.Feed([]byte(sample + "\n"))); string(text) != maskedSample+"\n" {
+					t.Errorf("the shared masker gave %q", text)
+				}
+				if text, _ := mask(DefaultHoldLimit, strings.SplitAfter(sample, " ")...); text != maskedSample {
+					t.Errorf("a masker of its own gave %q", text)
+				}
+			}
+		}()
+	}
+	group.Wait()
+	if cards := must(shared.Status()).Counts.Cards; cards != goroutines*lines*sampleCounts.Cards {
+		t.Errorf("counted %d cards", cards)
+	}
+}
