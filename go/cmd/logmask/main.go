@@ -1,0 +1,67 @@
+// Logmask stands in for a log shipper. It copies standard input to standard output with the secrets
+// masked, and then writes their counts to standard error as JSON.
+package main
+
+import (
+	"encoding/json"
+	"flag"
+	"fmt"
+	"io"
+	"os"
+
+	"logmask/masker"
+)
+
+func main() {
+	holdLimit := flag.Int("hold", masker.DefaultHoldLimit, "the most doubtful `bytes` to hold back")
+	flag.Parse()
+	if flag.NArg() > 0 {
+		fmt.Fprintln(os.Stderr, "usage: logmask [-hold bytes] < log")
+		os.Exit(2)
+	}
+
+	counts, err := ship(os.Stdout, os.Stdin, *holdLimit)
+	if err == nil {
+		err = json.NewEncoder(os.Stderr).Encode(counts)
+	}
+	if err != nil {
+		fmt.Fprintln(os.Stderr, "logmask:", err)
+		os.Exit(1)
+	}
+}
+
+// ship sends each chunk's text as soon as it's ready. If reading fails, what's still in doubt is
+// dropped, since it may be the first half of a secret.
+func ship(destination io.Writer, source io.Reader, holdLimit int) (masker.Counts, error) {
+	m, err := masker.New(holdLimit)
+	if err != nil {
+		return masker.Counts{}, err
+	}
+	defer m.Close()
+
+	send := func(text []byte, err error) error {
+		if err == nil && len(text) > 0 {
+			_, err = destination.Write(text)
+		}
+		return err
+	}
+
+	chunk := make([]byte, 64<<10)
+	for {
+		size, readErr := source.Read(chunk)
+		if err := send(m.Feed(chunk[:size])); err != nil {
+			return masker.Counts{}, err
+		}
+		if readErr == io.EOF {
+			break
+		}
+		if readErr != nil {
+			return masker.Counts{}, readErr
+		}
+	}
+	if err := send(m.Finish()); err != nil {
+		return masker.Counts{}, err
+	}
+	status, err := m.Status()
+	return status.Counts, err
+}
