@@ -5,12 +5,14 @@
 
 import ./hold { Hold }
 import ./recognizers/card { Cards }
+import ./recognizers/url { Urls }
 
 // Enough for any real password or host name in a web address, the longest thing that's in doubt.
 export const default_hold_limit = 4096
 
 // How many secrets of each kind have been masked. Finds that share a mask each count.
 pub data Counts {
+  url_passwords: Int = 0,
   cards: Int = 0,
   // Stretches of doubtful text that were masked because they outgrew the holding limit.
   overflows: Int = 0,
@@ -23,7 +25,7 @@ pub data Status {
 }
 
 // The state of one stream.
-pub type Masker { hold: Hold, cards: Cards = Cards() }
+pub type Masker { hold: Hold, urls: Urls = Urls(), cards: Cards = Cards() }
 
 // Makes a masker that never holds back more than `hold_limit` bytes of the stream.
 export fn Masker.new(hold_limit: Size) -> Masker { Masker { hold: Hold(hold_limit) } }
@@ -50,14 +52,15 @@ export fn Masker.finish(edit self) -> List<u8> {
 }
 
 export fn Masker.status(self) -> Status {
-  counts = Counts { cards: @cards.found, overflows: @hold.overflows }
+  counts = Counts { url_passwords: @urls.found, cards: @cards.found, overflows: @hold.overflows }
   Status { counts, held: @hold.size() }
 }
 
 // Shows a byte to every recognizer, and returns whether it's already known to be secret.
 fn Masker.recognize(edit self, byte: u8) -> Bool {
+  @urls.read(byte, edit @hold)
   @cards.read(byte, edit @hold)
   false
 }
 
-fn Masker.doubt(self) -> Size { @cards.doubt() }
+fn Masker.doubt(self) -> Size { max(@urls.doubt, @cards.doubt()) }

@@ -30,7 +30,8 @@ var ErrClosed = errors.New("masker: closed")
 
 // Counts says how many secrets of each kind have been masked. Finds that share a mask each count.
 type Counts struct {
-	Cards int64 `json:"cards"`
+	URLPasswords int64 `json:"url_passwords"`
+	Cards        int64 `json:"cards"`
 	// Stretches of doubtful text that were masked because they outgrew the holding limit.
 	Overflows int64 `json:"overflows"`
 }
@@ -99,8 +100,9 @@ func (m *Masker) Status() (Status, error) {
 	}
 	return Status{
 		Counts: Counts{
-			Cards:     int64(status.counts.cards),
-			Overflows: int64(status.counts.overflows),
+			URLPasswords: int64(status.counts.url_passwords),
+			Cards:        int64(status.counts.cards),
+			Overflows:    int64(status.counts.overflows),
 		},
 		Held: int(status.held),
 	}, nil
