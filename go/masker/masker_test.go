@@ -49,6 +49,21 @@ func TestOverflow(t *testing.T) {
 	}
 }
 
+func TestKeyAcrossChunks(t *testing.T) {
+	m := must(New(DefaultHoldLimit))
+	defer m.Close()
+	first := must(m.Feed([]byte("a -----BEGIN PRIVATE KEY-----\nbm90")))
+	during := must(m.Status())
+	second := must(m.Feed([]byte("IGE=\n-----END PRIVATE KEY-----\n")))
+	after := must(m.Status())
+	if string(first) != "a [REDACTED]" || string(second) != "\n" {
+		t.Errorf("got %q and %q", first, second)
+	}
+	if !during.InsideKey || after != (Status{Counts: Counts{PrivateKeys: 1}}) {
+		t.Errorf("got %+v and %+v", during, after)
+	}
+}
+
 func TestCallerMayReuseItsBuffer(t *testing.T) {
 	m := must(New(DefaultHoldLimit))
 	defer m.Close()
