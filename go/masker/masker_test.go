@@ -9,11 +9,11 @@ import (
 )
 
 const (
-	sample       = "db://ann:hunter2@host paid 4111 1111 1111 1111, \x00\xff, order 17"
-	maskedSample = "db://ann:[REDACTED]@host paid [REDACTED], \x00\xff, order 17"
+	sample       = "pwd=a pwd=b token=c db://ann:hunter2@host paid 4111 1111 1111 1111, \x00\xff, order 17"
+	maskedSample = "pwd=[REDACTED] pwd=[REDACTED] token=[REDACTED] db://ann:[REDACTED]@host paid [REDACTED], \x00\xff, order 17"
 )
 
-var sampleCounts = Counts{URLPasswords: 1, Cards: 1}
+var sampleCounts = Counts{Passwords: 2, Tokens: 1, URLPasswords: 1, Cards: 1}
 
 func must[T any](value T, err error) T {
 	if err != nil {

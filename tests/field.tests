@@ -1,0 +1,70 @@
+import ../masker { Counts }
+import ./helpers { counted, expect_unchanged, masked, released }
+
+test "a bare value ends at a space" {
+  expect masked("user=ann password=hunter2 ok") == "user=ann password=█ ok"
+  expect masked("Password: a,b;c&d}é\r\nok") == "Password: █\r\nok"
+  expect masked("token\t=\tabc") == "token\t=\t█"
+}
+
+test "a long separator needs a space or a quote after it" {
+  expect masked("password => abc") == "password => █"
+  expect masked(`:password=>"abc"`) == `:password=>"█"`
+  expect masked("password := abc") == "password := █"
+  expect masked("password=>abc") == "password=█"
+  expect masked("password==") == "password=█"
+}
+
+test "a query or JSON has its own ends" {
+  expect masked("GET /a?token=a,b&page=2 HTTP/1.1") == "GET /a?token=█&page=2 HTTP/1.1"
+  expect masked(`{"pwd":1234,"a":{"pwd":5}}`) == `{"pwd":█,"a":{"pwd":█}}`
+}
+
+test "a header's value runs to the end of its line" {
+  expect masked("Authorization: Bearer abc\r\nHost: a") == "Authorization: █\r\nHost: a"
+  expect masked("Set-Cookie: a=1; b=2\n") == "Set-Cookie: █\n"
+}
+
+test "a quoted value keeps its quotes" {
+  expect masked(`{"password": "a b,c", "n": 1}`) == `{"password": "█", "n": 1}`
+  expect masked(`password='a "b"' ok`) == "password='█' ok"
+  expect masked("password=\"a b\nok") == "password=\"█\nok"
+}
+
+test "a quote inside a value doesn't end it" {
+  expect masked(`password="a\" b" ok`) == `password="█" ok`
+  expect masked(`password="a\\" ok`) == `password="█" ok`
+  expect masked("password='it''s me' ok") == "password='█' ok"
+  expect masked(`password="a"b c" ok`) == `password="█" ok`
+}
+
+test "JSON may be inside a string" {
+  expect masked(`"{\"pwd\":\"a\\\" b\\\\\",\"n\":1}"`) == `"{\"pwd\":\"█\",\"n\":1}"`
+  expect masked(`"pwd=\"a b\"", "n"`) == `"pwd=\"█\"", "n"`
+  expect masked(`\\\"pwd\\\":\\\"a b\\\"}`) == `\\\"pwd\\\":\\\"█\\\"}`
+  expect masked(`pwd=\\a pwd=\ ok`) == "pwd=█ pwd=█ ok"
+}
+
+test "an empty value is no secret" {
+  expect_unchanged(each("password=", "password: \nok", `"password":"",`, "?token=&a=1"))
+}
+
+test "a field inside another's value is followed to its own end" {
+  text = `token=a,password="b c" ok`
+  expect masked(text) == `token=█" ok`
+  expect counted(text) == Counts { passwords: 1, tokens: 1 }
+}
+
+test "finds of different kinds share a mask, and each counts" {
+  expect masked("password=4111 1111 1111 1111 ok") == "password=█ ok"
+  expect counted("password=4111 1111 1111 1111 ok") == Counts { passwords: 1, cards: 1 }
+  expect masked("secret=db://ann:hunter2@host ok") == "secret=█ ok"
+  expect masked("secret=-----BEGIN PRIVATE KEY-----\nbm90\n-----END PRIVATE KEY----- ok")
+    == "secret=█ ok"
+}
+
+test "a value isn't held, so it may be longer than the limit" {
+  expect released("password=h") == "password=█"
+  expect masked("password=hunter ok", 0) == "password=█ ok"
+  expect counted("secret=a://b:cdefgh ok", 0) == Counts { tokens: 1 }
+}
