@@ -90,3 +90,9 @@ test "a value isn't held, so it may be longer than the limit" {
   expect masked("password=hunter ok", 0) == "password=█ ok"
   expect counted("secret=a://b:cdefgh ok", 0) == Counts { tokens: 1 }
 }
+
+test "a line with too many values inside each other is masked to its end" {
+  expect masked("token=".repeat(16) + "a b\nok") == "token=█ b\nok"
+  expect masked("token=".repeat(17) + "a b\nok") == "token=█\nok"
+  expect counted("token=".repeat(100) + "a") == Counts { tokens: 100 }
+}
