@@ -1,0 +1,247 @@
+// A slow, plain masker that sees the whole text at once and looks ahead as it likes. It follows
+// the rules in README.md and NOTES.md, has no holding limit, and shares no code with the library.
+
+pub type Kind = password | token | url_password | card | private_key
+
+pub data Find { kind: Kind, start: Int, end: Int }
+
+pub fn finds(text: [u8]) -> List<Find> {
+  cards(text) + url_passwords(text) + private_keys(text) + field_values(text)
+}
+
+pub fn masked(text: [u8], finds: [Find]) -> List<u8> {
+  var is_secret = List.filled(text.size, false), out = List<u8>()
+  for find in finds { is_secret[find.start..find.end].fill(true) }
+  for at, byte in text {
+    if not is_secret[at] {
+      out.push(byte)
+    } else if at == 0 or not is_secret[at - 1] {
+      out.extend("[REDACTED]")
+    }
+  }
+
+  out
+}
+
+// Cards that overlap one that was counted aren't counted.
+pub fn count(finds: [Find], kind: Kind) -> Int {
+  var count = 0, counted_to = 0
+  for find in finds.filter(find => find.kind == kind).sorted_by(find => find.end) {
+    if kind != :card or find.start >= counted_to { (count, counted_to) = (count + 1, find.end) }
+  }
+
+  count
+}
+
+fn is_one_of(text: [u8], at: Int, bytes: Str) -> Bool {
+  text.get(at) is some(byte) and bytes.bytes.has(byte)
+}
+
+// Where the run of these bytes that starts at `from` ends.
+fn run_end(text: [u8], from: Int, belongs: fn(u8) -> Bool) -> Int {
+  from + (text[from..].find_where(byte => not belongs(byte)) else text.size - from)
+}
+
+// Where the run of these bytes that ends at `to` starts.
+fn run_start(text: [u8], to: Int, belongs: fn(u8) -> Bool) -> Int {
+  (text[..to].find_last_where(byte => not belongs(byte)) else -1) + 1
+}
+
+const digits = "0123456789"
+
+fn cards(text: [u8]) -> List<Find> {
+  var found = List<Find>()
+  for start in 0..text.size {
+    if not is_one_of(text, start, digits) or is_one_of(text, start - 1, digits) { continue }
+    for end in start + 13..=min(start + 30, text.size) {
+      if not is_one_of(text, end, digits) and is_card(text[start..end]) {
+        found.push(Find { kind: :card, start, end })
+      }
+    }
+  }
+
+  found
+}
+
+fn is_card(written: [u8]) -> Bool {
+  spaced = written.replace("-", " ")
+  groups = spaced.split(' ').list()
+  if not groups.all(group => group.size > 0 and group.all(byte => byte.is_digit())) { return false }
+  if groups[..groups.size - 1].any(group => group.size < 4) { return false }
+
+  number = written.filter(byte => byte.is_digit()).map(byte => Int(byte - '0'))
+  var sum = 0
+  for place, digit in number.reversed() {
+    product = digit * (1 + place % 2)
+    sum += product / 10 + product % 10
+  }
+
+  sum % 10 == 0 and match number[0] {
+    0 => false
+    1 => number.size == 15
+    2 => 16 <= number.size <= 19
+    else => 13 <= number.size <= 19
+  }
+}
+
+fn url_passwords(text: [u8]) -> List<Find> {
+  var starts = List<Int>(), found = List<Find>()
+  for colon in text.find_all_bytes(":") {
+    first = run_end(text, colon + 1, byte => byte == '\\')
+    if not is_one_of(text, first, "/") { continue }
+    second = run_end(text, first + 1, byte => byte == '\\')
+    if is_one_of(text, second, "/") { starts.push(second + 1) }
+  }
+
+  for index, start in starts {
+    before_next = text[..starts.get(index + 1) else text.size]
+    address = text[..run_end(before_next, start, byte => byte > ' ' and not `"<>`.bytes.has(byte))]
+    if url_password(address, start) is some(find) { found.push(find) }
+  }
+
+  found
+}
+
+fn url_password(text: [u8], user: Int) -> Find? {
+  colon = run_end(text, user, byte => not ":/?#[".bytes.has(byte))
+  if not is_one_of(text, colon, ":") { return none }
+
+  start = colon + 1
+  port_end = run_end(text, start, byte => byte.is_digit() or byte == '\\')
+  if is_one_of(text, start, digits) and is_one_of(text, port_end, "/?#") { return none }
+
+  first_at = start + try text[start..].find('@')
+  path = run_end(text, first_at, byte => not "/?#".bytes.has(byte))
+  end = try text[..path].find_last('@')
+  if end > start { Find { kind: :url_password, start, end } } else { none }
+}
+
+fn private_keys(text: [u8]) -> List<Find> {
+  var found = List<Find>(), at = 0
+  while key_marker(text, at, "-----BEGIN ") is some((start, body)) {
+    at = key_marker(text, body, "-----END ")?.1 else text.size
+    found.push(Find { kind: :private_key, start, end: at })
+  }
+
+  found
+}
+
+fn key_marker(text: [u8], from: Int, opening: Str) -> (Int, Int)? {
+  for start in from..text.size {
+    if not text[start..].starts_with(opening) { continue }
+    end = run_end(text, start + opening.size, byte => byte is 'A'..='Z' | '0'..='9' | ' ')
+    is_private = ["PRIVATE KEY", "PRIVATE KEY BLOCK"].any(words => text[..end].ends_with(words))
+    if is_private and text[end..].starts_with("-----") { return (start, end + 5) }
+  }
+
+  none
+}
+
+const password_names =
+  "password passwords passwordconfirmation passwordhash passwd passphrase pass pwd"
+
+const header_names = "authorization cookie"
+const token_names = "token secret secrets secretkey secretkeybase apikey accesskey privatekey credential credentials sessionid"
+
+fn ends_with_any(letters: [u8], names: Str) -> Bool {
+  names.words().any(name => letters.ends_with(name))
+}
+
+fn field_values(text: [u8]) -> List<Find> {
+  var found = List<Find>()
+  for at, separator in text {
+    if separator is not '=' | ':' { continue }
+    name_end = run_start(text, at, byte => "\"' \t\\]".bytes.has(byte))
+    name_start = run_start(text, name_end, byte => is_alphanumeric(byte) or "_-.".bytes.has(byte))
+    letters = text[name_start..name_end].filter(byte => byte.is_letter()).lower_ascii()
+    is_header = ends_with_any(letters, header_names)
+    is_token = is_header or ends_with_any(letters, token_names)
+    if not is_token and not ends_with_any(letters, password_names) { continue }
+    if ends_with_any(letters, "bypass compass") { continue }
+
+    is_quoted = text[name_end..at].any(byte => is_quote(byte))
+    is_query = separator == '=' and not is_quoted and is_one_of(text, name_start - 1, "?&")
+    stops = if is_query { "&" } else if separator == ':' and is_quoted { ",}]" } else { "" }
+    line = text[..run_end(text, at, byte => byte is not '\n' | '\r')]
+    (start, end) = value(line, at + 1, stops, is_header)
+    if end > start {
+      found.push(Find { kind: if is_token { :token } else { :password }, start, end })
+    }
+  }
+
+  found
+}
+
+fn is_alphanumeric(byte: u8) -> Bool { byte.is_letter() or byte.is_digit() }
+
+fn is_quote(byte: u8) -> Bool { byte is '"' | '\'' }
+
+fn backslashes_before(line: [u8], at: Int) -> Int { at - run_start(line, at, byte => byte == '\\') }
+
+fn value(line: [u8], after_separator: Int, stops: Str, is_header: Bool) -> (Int, Int) {
+  is_long = is_one_of(line, after_separator, "=>")
+  blanks = after_separator + Int(is_long)
+  first = run_end(line, blanks, byte => byte is ' ' | '\t')
+  opening = run_end(line, first, byte => byte == '\\')
+  if is_one_of(line, opening, "\"'") { return (opening + 1, quoted_end(line, opening)) }
+
+  start = if first == blanks { after_separator } else { first }
+  if is_one_of(line, opening, "[\{") {
+    (start, bare_end(line, brackets_end(line, opening), stops + " \t"))
+  } else {
+    (start, bare_end(line, first, stops + if is_header { "" } else { " \t" }))
+  }
+}
+
+// The next quote after `from` that's like the one at `opening`, and is escaped as deeply.
+fn closing_quote(line: [u8], opening: Int, from: Int) -> Int? {
+  escapes = backslashes_before(line, opening)
+  for at in from + 1..line.size {
+    extra = backslashes_before(line, at) - escapes
+    if line[at] == line[opening] and extra >= 0 and extra % (2 * escapes + 2) == 0 { return at }
+  }
+
+  none
+}
+
+fn quoted_end(line: [u8], opening: Int) -> Int {
+  escapes = backslashes_before(line, opening)
+  var at = opening
+  while closing_quote(line, opening, at) is some(quote) {
+    next = line.get(quote + 1) else ' '
+    if not is_alphanumeric(next) and not (next == line[quote] and escapes == 0) {
+      return quote - escapes
+    }
+
+    at = quote + 1
+  }
+
+  line.size
+}
+
+fn brackets_end(line: [u8], opening: Int) -> Int {
+  var depth = 0, at = opening
+  while at < line.size {
+    if is_quote(line[at]) { at = closing_quote(line, at, at) else return line.size }
+    depth += Int(is_one_of(line, at, "[\{")) - Int(is_one_of(line, at, "]}"))
+    at += 1
+    if depth == 0 { break }
+  }
+
+  at
+}
+
+fn bare_end(line: [u8], start: Int, stops: Str) -> Int {
+  var at = start
+  while at < line.size and not is_one_of(line, at, stops) {
+    if is_quote(line[at]) {
+      is_last = at + 1 == line.size or is_one_of(line, at + 1, " \t,}])")
+      if is_last { return at - backslashes_before(line, at) }
+      at = closing_quote(line, at, at) else return line.size
+    }
+
+    at += 1
+  }
+
+  at
+}
