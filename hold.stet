@@ -46,6 +46,15 @@ pub fn Hold.push(edit self, byte: u8, is_secret: Bool, doubt: Size, edit out: Li
   }
 }
 
+// Takes a run of bytes that are neither secret nor in doubt.
+pub fn Hold.pass(edit self, bytes: [u8], edit out: List<u8>) {
+  require @doubt == 0
+
+  if bytes.is_empty() { return }
+  out.extend(bytes)
+  (@ends_in_mask, @is_overflowing) = (false, false)
+}
+
 // Gives up the remaining doubt, and writes all that's held to `out`.
 pub fn Hold.finish(edit self, edit out: List<u8>) {
   @doubt = 0

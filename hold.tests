@@ -46,6 +46,15 @@ test "a secret byte isn't held, even while it's in doubt for another reason" {
   expect out == mask.bytes and hold.size() == 0 and hold.overflows == 0
 }
 
+test "clean bytes that pass in one go separate two masks, unless there are none" {
+  var hold = Hold(9), out = List<u8>()
+  expect play(edit hold, "A") == mask
+  hold.pass("", edit out)
+  expect play(edit hold, "B") == ""
+  hold.pass("cd", edit out)
+  expect play(edit hold, "E") == mask and out == "cd".bytes
+}
+
 test "finishing releases what was in doubt" {
   var hold = Hold(9), out = List<u8>()
   expect play(edit hold, "a12") == "a"

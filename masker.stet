@@ -2,10 +2,12 @@
 //
 // Each recognizer reads every byte. It says whether that byte is secret and how many of the last
 // bytes it still doubts, and it may mark bytes that it doubted as secret. The hold does the rest.
+// For speed, text in which no secret can start is passed over in one go.
 
 import ./hold { Hold }
 import ./recognizers/card { Cards }
 import ./recognizers/field { Fields }
+import ./recognizers/field_name
 import ./recognizers/key { Keys }
 import ./recognizers/url { Urls }
 
@@ -47,10 +49,20 @@ export fn Masker.new(hold_limit: Size) -> Masker { Masker { hold: Hold(hold_limi
 
 // Takes the stream's next chunk, and returns the masked text that's ready to be sent.
 export fn Masker.feed(edit self, chunk: [u8]) -> List<u8> {
-  var out = List<u8>()
-  for byte in chunk {
+  var out = List<u8>(), at: Size = 0
+  out.reserve(chunk.size)
+  while at < chunk.size {
+    if @can_skip() {
+      quiet = quiet_start(chunk[at..])
+      @fields.skip(quiet)
+      @hold.pass(quiet, edit out)
+      at += quiet.size
+    }
+
+    byte = chunk.get(at) else break
     is_secret = @recognize(byte)
     @hold.push(byte, is_secret, @doubt(), edit out)
+    at += 1
   }
 
   out
@@ -91,4 +103,34 @@ fn Masker.recognize(edit self, byte: u8) -> Bool {
 
 fn Masker.doubt(self) -> Size {
   max(max(@fields.doubt, @urls.doubt), max(@cards.doubt(), @keys.doubt))
+}
+
+// Under a lower limit, even a number that's too short for a card may overflow and be masked.
+fn Masker.can_skip(self) -> Bool {
+  @hold.doubt == 0
+    and @hold.limit >= card.min_digits
+    and @fields.is_at_rest()
+    and @urls.is_at_rest()
+    and @cards.is_at_rest()
+    and @keys.is_at_rest()
+}
+
+const possible_starts = ascii_set("0123456789-:=")
+const digits = ascii_set("0123456789")
+
+// The text up to the first byte that a recognizer has to see.
+fn quiet_start(text: [u8]) -> [u8] {
+  var at: Size = 0
+  loop {
+    at += text[at..].find_in(possible_starts) else return text
+    may_start = match text[at] {
+      '-' => key.may_start(text, at)
+      ':' => url.may_start(text, at) or field_name.may_end(text, at)
+      '=' => field_name.may_end(text, at)
+      else => card.may_start(text, at)
+    }
+
+    if may_start { return text[..at] }
+    at = max(at + 1, text.skip(at, digits))
+  }
 }

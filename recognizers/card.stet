@@ -5,6 +5,8 @@ import ../hold { Hold }
 
 type Digit = Int where 0 <= it <= 9
 
+pub const min_digits = 13
+
 // Only a number's last group may be shorter, or rows of small numbers would pass for cards.
 const min_group_size = 4
 
@@ -13,7 +15,7 @@ table lengths(first_digit: Digit) -> (Int, Int) {
   0    => (0, 0)
   1    => (15, 15)
   2    => (16, 19)
-  else => (13, 19)
+  else => (min_digits, 19)
 }
 
 // Luhn's sum doubles every second digit from the right. The right end isn't known until the number
@@ -51,6 +53,15 @@ pub type Cards {
 pub fn Cards.new() -> Cards { Cards {} }
 
 pub fn Cards.doubt(self) -> Size { @candidates.first()?.size else 0 }
+
+pub fn Cards.is_at_rest(self) -> Bool { @group_size == 0 and @candidates.is_empty() }
+
+// False only if the number that starts at `at` is seen to end too soon.
+pub fn may_start(text: [u8], at: Size) -> Bool {
+  require at < text.size
+
+  text[at..].first_items(min_digits).all(byte => byte is '0'..='9' | ' ' | '-')
+}
 
 // Reads the stream's next byte, before the hold does.
 pub fn Cards.read(edit self, byte: u8, edit hold: Hold) {

@@ -20,6 +20,11 @@ pub type Fields {
 
 pub fn Fields.new() -> Fields { Fields {} }
 
+pub fn Fields.is_at_rest(self) -> Bool { @readers.is_empty() }
+
+// Reads a run of bytes in which no value starts.
+pub fn Fields.skip(edit self, text: [u8]) { @name.skip(text) }
+
 // Reads the stream's next byte, before the hold does. Returns whether it's part of a value.
 pub fn Fields.read(edit self, byte: u8, edit hold: Hold) -> Bool {
   var is_secret = false

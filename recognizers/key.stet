@@ -44,6 +44,11 @@ pub type Keys {
 
 pub fn Keys.new() -> Keys { Keys {} }
 
+pub fn Keys.is_at_rest(self) -> Bool { not @is_inside and @marker is :opening_dashes(0) }
+
+// False only if the "-" at `at` is seen not to start a marker.
+pub fn may_start(text: [u8], at: Size) -> Bool { text.get(at + 1) is none | some('-') }
+
 // Reads the stream's next byte, before the hold does. Returns whether it's part of a key.
 pub fn Keys.read(edit self, byte: u8, edit hold: Hold) -> Bool {
   @marker = @marker.after(byte, if @is_inside { "END " } else { "BEGIN " })

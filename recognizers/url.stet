@@ -51,6 +51,11 @@ pub type Urls {
 
 pub fn Urls.new() -> Urls { Urls {} }
 
+pub fn Urls.is_at_rest(self) -> Bool { @stage is :outside and @marker is :nothing }
+
+// False only if the ":" at `at` is seen not to start a "://".
+pub fn may_start(text: [u8], at: Size) -> Bool { text.get(at + 1) is none | some('/' | '\\') }
+
 // Reads the stream's next byte, before the hold does.
 pub fn Urls.read(edit self, byte: u8, edit hold: Hold) {
   @marker = marker_after(@marker, byte)

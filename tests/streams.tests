@@ -149,6 +149,16 @@ test "a small limit only masks more, and is counted when it does" (seed: Int) {
   }
 }
 
+test "skipping quiet text changes nothing, even before the stream ends" (seed: Int) {
+  var rng = random.new(seed)
+  for _ in 0..streams_per_seed {
+    (text, limit) = (any_stream(edit rng), rng.below(24))
+    var whole = Masker(limit), bytewise = Masker(limit), out = List<u8>()
+    for byte in text { out.append(bytewise.feed([byte])) }
+    expect (text, whole.feed(text), whole.status()) == (text, out, bytewise.status())
+  }
+}
+
 test "a finished line never waits" (seed: Int) {
   var rng = random.new(seed), masker = Masker(4096)
   for _ in 0..streams_per_seed {
