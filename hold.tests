@@ -1,18 +1,22 @@
+import ./output { mask }
+import ./report { Report }
+
 // Runs a script through a hold, and returns what came out. A lower-case letter is a clean byte, a
-// capital is a secret one, and a digit adds to the doubt. A `!` marks all that's in doubt as
+// capital is a secret one, and a digit adds to the doubt. After a `!`, the doubt proves to be
 // secret.
 fn play(edit hold: Hold, script: Str) -> Text {
-  var out = List<u8>()
+  var secret_before: Size = 0
   for byte in script.bytes {
     if byte == '!' {
-      hold.mask_last(hold.doubt)
+      secret_before = hold.doubt
     } else {
       doubt = if byte.is_digit() { hold.doubt + 1 } else { 0 }
-      hold.push(byte, byte is 'A'..='Z', doubt, edit out)
+      hold.push(byte, Report { is_secret: byte is 'A'..='Z', secret_before, doubt })
+      secret_before = 0
     }
   }
 
-  out.utf8_lossy()
+  hold.send().utf8_lossy()
 }
 
 fn released(limit: Size, script: Str) -> Text {
@@ -41,23 +45,23 @@ test "a long stretch of doubt is one overflow" {
 }
 
 test "a secret byte isn't held, even while it's in doubt for another reason" {
-  var hold = Hold(1), out = List<u8>()
-  for doubt in 1..=5 { hold.push('x', true, doubt, edit out) }
-  expect out == mask.bytes and hold.size() == 0 and hold.overflows == 0
+  var hold = Hold(1)
+  for doubt in 1..=5 { hold.push('x', Report { is_secret: true, doubt }) }
+  expect hold.send() == mask.bytes and hold.size() == 0 and hold.overflows == 0
 }
 
 test "clean bytes that pass in one go separate two masks, unless there are none" {
-  var hold = Hold(9), out = List<u8>()
+  var hold = Hold(9)
   expect play(edit hold, "A") == mask
-  hold.pass("", edit out)
+  hold.pass("")
   expect play(edit hold, "B") == ""
-  hold.pass("cd", edit out)
-  expect play(edit hold, "E") == mask and out == "cd".bytes
+  hold.pass("cd")
+  expect play(edit hold, "E") == "cd{mask}"
 }
 
 test "finishing releases what was in doubt" {
-  var hold = Hold(9), out = List<u8>()
+  var hold = Hold(9)
   expect play(edit hold, "a12") == "a"
-  hold.finish(edit out)
-  expect out == "12".bytes and hold.size() == 0
+  hold.finish(0)
+  expect hold.send() == "12".bytes and hold.size() == 0
 }

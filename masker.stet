@@ -1,7 +1,7 @@
 // Masks the secrets in a stream of log bytes, which may arrive in chunks of any size.
 //
-// Each recognizer reads every byte. It says whether that byte is secret and how many of the last
-// bytes it still doubts, and it may mark bytes that it doubted as secret. The hold does the rest.
+// Each recognizer reads the stream a byte at a time, and reports which bytes are secret and which
+// are in doubt. The hold keeps back the doubtful ones, and the output masks the secret ones.
 // For speed, text in which no secret can start is passed over in one go.
 
 import ./hold { Hold }
@@ -10,6 +10,7 @@ import ./recognizers/field { Fields }
 import ./recognizers/field_name
 import ./recognizers/key { Keys }
 import ./recognizers/url { Urls }
+import ./report { Report }
 
 // Enough for any real password or host name in a web address, the longest thing that's in doubt.
 export const default_hold_limit = 4096
@@ -49,34 +50,31 @@ export fn Masker.new(hold_limit: Size) -> Masker { Masker { hold: Hold(hold_limi
 
 // Takes the stream's next chunk, and returns the masked text that's ready to be sent.
 export fn Masker.feed(edit self, chunk: [u8]) -> List<u8> {
-  var out = List<u8>(), at: Size = 0
-  out.reserve(chunk.size)
+  var at: Size = 0
   while at < chunk.size {
     if @can_skip() {
       quiet = quiet_start(chunk[at..])
       @fields.skip(quiet)
-      @hold.pass(quiet, edit out)
+      @hold.pass(quiet)
       at += quiet.size
     }
 
     byte = chunk.get(at) else break
-    is_secret = @recognize(byte)
-    @hold.push(byte, is_secret, @doubt(), edit out)
+    report = @recognize(byte)
+    @hold.push(byte, report)
     at += 1
   }
 
-  out
+  @hold.send()
 }
 
 // Ends the stream, and returns the last of the masked text.
 export fn Masker.finish(edit self) -> List<u8> {
   // The end of the stream settles whatever the end of a line would.
-  _ = @recognize('\n')
+  report = @recognize('\n')
+  @hold.finish(report.secret_before)
   @keys.finish()
-
-  var out = List<u8>()
-  @hold.finish(edit out)
-  out
+  @hold.send()
 }
 
 export fn Masker.status(self) -> Status {
@@ -92,17 +90,8 @@ export fn Masker.status(self) -> Status {
   Status { counts, held: @hold.size(), is_inside_key: @keys.is_inside }
 }
 
-// Shows a byte to every recognizer, and returns whether it's already known to be secret.
-fn Masker.recognize(edit self, byte: u8) -> Bool {
-  @urls.read(byte, edit @hold)
-  @cards.read(byte, edit @hold)
-  is_in_key = @keys.read(byte, edit @hold)
-  is_in_value = @fields.read(byte, edit @hold)
-  is_in_key or is_in_value
-}
-
-fn Masker.doubt(self) -> Size {
-  max(max(@fields.doubt, @urls.doubt), max(@cards.doubt(), @keys.doubt))
+fn Masker.recognize(edit self, byte: u8) -> Report {
+  @fields.read(byte).merged(@urls.read(byte)).merged(@cards.read(byte)).merged(@keys.read(byte))
 }
 
 // Under a lower limit, even a number that's too short for a card may overflow and be masked.

@@ -1,7 +1,7 @@
 // Recognizes card numbers: 13 to 19 digits with a valid check digit, written in one piece or in
 // groups with a space or a hyphen between them.
 
-import ../hold { Hold }
+import ../report { Report }
 
 type Digit = Int where 0 <= it <= 9
 
@@ -63,12 +63,12 @@ pub fn may_start(text: [u8], at: Size) -> Bool {
   text[at..].first_items(min_digits).all(byte => byte is '0'..='9' | ' ' | '-')
 }
 
-// Reads the stream's next byte, before the hold does.
-pub fn Cards.read(edit self, byte: u8, edit hold: Hold) {
+pub fn Cards.read(edit self, byte: u8) -> Report {
+  var secret_before: Size = 0
   if byte.is_digit() {
     @add_digit(Int(byte) - '0')
   } else {
-    if @group_size > 0 { @mask_card(edit hold) }
+    if @group_size > 0 { secret_before = @end_group() }
     if byte is ' ' | '-' and @group_size >= min_group_size {
       @candidates.retain(candidate => candidate.has_room())
     } else {
@@ -79,6 +79,7 @@ pub fn Cards.read(edit self, byte: u8, edit hold: Hold) {
   }
 
   for edit candidate in @candidates { candidate.size += 1 }
+  Report { secret_before, doubt: @doubt() }
 }
 
 fn Cards.add_digit(edit self, digit: Digit) {
@@ -91,14 +92,15 @@ fn Cards.add_digit(edit self, digit: Digit) {
   }
 }
 
-// Masks the longest card that ends here, if there is one.
-fn Cards.mask_card(edit self, edit hold: Hold) {
-  card = @candidates.first_where(candidate => candidate.is_card()) else return
-  hold.mask_last(card.size)
+// Returns the size of the longest card that ends here, or 0 if none does.
+fn Cards.end_group(edit self) -> Size {
+  size = @candidates.first_where(candidate => candidate.is_card())?.size else return 0
 
   // Two cards in a row can have a third valid number across their join, which isn't another card.
   if @candidates.any(candidate => candidate.is_card() and not candidate.overlaps_counted_card) {
     @found += 1
     for edit candidate in @candidates { candidate.overlaps_counted_card = true }
   }
+
+  size
 }

@@ -1,7 +1,7 @@
 // Recognizes the password in a web address, as in "postgres://ann:hunter2@db/orders". It runs from
 // the first ":" after the "://" to the last "@" before the path, since people don't escape theirs.
 
-import ../hold { Hold }
+import ../report { Report }
 
 // How much of a "://" has just been read.
 type Marker = nothing | colon | one_slash | whole
@@ -56,22 +56,21 @@ pub fn Urls.is_at_rest(self) -> Bool { @stage is :outside and @marker is :nothin
 // False only if the ":" at `at` is seen not to start a "://".
 pub fn may_start(text: [u8], at: Size) -> Bool { text.get(at + 1) is none | some('/' | '\\') }
 
-// Reads the stream's next byte, before the hold does.
-pub fn Urls.read(edit self, byte: u8, edit hold: Hold) {
+pub fn Urls.read(edit self, byte: u8) -> Report {
   @marker = marker_after(@marker, byte)
   if @marker is :whole {
     (@stage, @doubt, @is_counted) = (:user, 0, false)
-    return
+    return Report {}
   }
 
-  if byte == '@' and @doubt > 0 {
-    hold.mask_last(@doubt)
-    @doubt = 0
-    if not @is_counted { @found += 1 }
+  secret_before = if byte == '@' { @doubt } else { 0 }
+  if secret_before > 0 and not @is_counted {
+    @found += 1
     @is_counted = true
   }
 
   stage = stage_after(@stage, byte)
-  @doubt = if @stage is :user or stage is :outside { 0 } else { @doubt + 1 }
+  @doubt = if @stage is :user or stage is :outside { 0 } else { @doubt - secret_before + 1 }
   @stage = stage
+  Report { secret_before, doubt: @doubt }
 }

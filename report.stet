@@ -1,0 +1,18 @@
+// What a recognizer says about the stream, after reading one more byte of it.
+pub data Report {
+  // Whether this byte is secret.
+  is_secret: Bool = false,
+  // How many of the bytes just before it, which were in doubt, have turned out to be secret.
+  secret_before: Size = 0,
+  // How many of the last bytes, counting this one, may still turn out to be secret.
+  doubt: Size = 0,
+}
+
+// A byte is secret, or in doubt, if either report says so.
+pub fn Report.merged(self, other: Report) -> Report {
+  Report {
+    is_secret: @is_secret or other.is_secret,
+    secret_before: max(@secret_before, other.secret_before),
+    doubt: max(@doubt, other.doubt),
+  }
+}
