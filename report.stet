@@ -16,3 +16,9 @@ pub fn Report.merged(self, other: Report) -> Report {
     doubt: max(@doubt, other.doubt),
   }
 }
+
+// Whether a report keeps to what the hold needs, given how many bytes were in doubt before it.
+// Only those can be called secret or stay in doubt, and a line break ends all doubt.
+pub spec fn Report.follows(self, doubt: Int, byte: u8) -> Bool {
+  @secret_before <= doubt and @doubt <= doubt + 1 and (byte != '\n' or @doubt == 0)
+}

@@ -45,14 +45,14 @@ fn Candidate.has_room(self) -> Bool { @digits < lengths(@first_digit).1 }
 
 pub type Cards {
   pub readonly found: Int = 0,
+  pub readonly doubt: Size = 0,
   // Any group may start a card, as the second does in "1234 4111 1111 1111 1111". Oldest first.
   candidates: List<Candidate> = [],
   group_size: Size = 0,
 }
+  claim every candidate in @candidates { candidate.size <= @doubt }
 
 pub fn Cards.new() -> Cards { Cards {} }
-
-pub fn Cards.doubt(self) -> Size { @candidates.first()?.size else 0 }
 
 pub fn Cards.is_at_rest(self) -> Bool { @group_size == 0 and @candidates.is_empty() }
 
@@ -64,6 +64,8 @@ pub fn may_start(text: [u8], at: Size) -> Bool {
 }
 
 pub fn Cards.read(edit self, byte: u8) -> Report {
+  claim result.follows(old @doubt, byte) and @doubt == result.doubt
+
   var secret_before: Size = 0
   if byte.is_digit() {
     @add_digit(Int(byte) - '0')
@@ -78,8 +80,13 @@ pub fn Cards.read(edit self, byte: u8) -> Report {
     @group_size = 0
   }
 
-  for edit candidate in @candidates { candidate.size += 1 }
-  Report { secret_before, doubt: @doubt() }
+  @doubt = 0
+  for edit candidate in @candidates {
+    candidate.size += 1
+    @doubt = max(@doubt, candidate.size)
+  }
+
+  Report { secret_before, doubt: @doubt }
 }
 
 fn Cards.add_digit(edit self, digit: Digit) {

@@ -10,9 +10,14 @@ const max_open_values = 16
 type Reader { value: Value, doubt: Size = 0, is_counted: Bool = false }
 
 fn Reader.read(edit self, byte: u8) -> Report {
+  claim result.follows(old @doubt, byte) and @doubt == result.doubt
+
   report = match @value.read(byte) {
     :clean => Report {}
-    :doubtful => Report { doubt: @doubt + 1 }
+    :doubtful => {
+      @doubt += 1
+      Report { doubt: @doubt }
+    }
     :secret => Report { is_secret: true, secret_before: @doubt }
     :after_secret => Report { secret_before: @doubt }
   }
@@ -24,10 +29,12 @@ fn Reader.read(edit self, byte: u8) -> Report {
 pub type Fields {
   pub readonly passwords: Int = 0,
   pub readonly tokens: Int = 0,
+  pub readonly doubt: Size = 0,
   name: Name = Name(),
   // A field can start inside another's value and outlast it, as in `token=a,password="b c"`.
   readers: List<Reader> = [],
 }
+  claim every reader in @readers { reader.doubt <= @doubt }
 
 pub fn Fields.new() -> Fields { Fields {} }
 
@@ -37,6 +44,8 @@ pub fn Fields.is_at_rest(self) -> Bool { @readers.is_empty() }
 pub fn Fields.skip(edit self, text: [u8]) { @name.skip(text) }
 
 pub fn Fields.read(edit self, byte: u8) -> Report {
+  claim result.follows(old @doubt, byte) and @doubt == result.doubt
+
   var report = Report {}
   for edit reader in @readers {
     latest = reader.read(byte)
@@ -50,6 +59,7 @@ pub fn Fields.read(edit self, byte: u8) -> Report {
     }
   }
 
+  @doubt = report.doubt
   @readers.retain(reader => not reader.value.is_over())
   if @name.read(byte) is some(field) { @open(field) }
   report

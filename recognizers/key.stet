@@ -16,11 +16,12 @@ type Marker =
   // Holds how much of `label_end` the label ends with.
   | label(Size)
   | closing_dashes(Size)
+  | whole
 
 fn Marker.after(self, byte: u8, keyword: Str) -> Marker {
   match self {
     :opening_dashes(count) if byte == '-' => :opening_dashes(min(count + 1, dashes))
-    :opening_dashes(count) if count == dashes and byte == keyword[0] => :keyword(1)
+    :opening_dashes(count) if count == dashes and keyword.get(0) == byte => :keyword(1)
     :keyword(size) if keyword.get(size) == byte => {
       if size + 1 == keyword.size { :label(0) } else { :keyword(size + 1) }
     }
@@ -30,7 +31,9 @@ fn Marker.after(self, byte: u8, keyword: Str) -> Marker {
     :label(size) if byte == '-' and (size == label_end.size or size == short_label_end.size) => {
       :closing_dashes(1)
     }
-    :closing_dashes(count) if byte == '-' => :closing_dashes(count + 1)
+    :closing_dashes(count) if byte == '-' => {
+      if count < dashes - 1 { :closing_dashes(count + 1) } else { :whole }
+    }
     else => :opening_dashes(Int(byte == '-'))
   }
 }
@@ -41,6 +44,7 @@ pub type Keys {
   pub readonly is_inside: Bool = false,
   marker: Marker = :opening_dashes(0),
 }
+  claim if @is_inside { @doubt == 0 } else if @marker is :opening_dashes(count) { @doubt == count }
 
 pub fn Keys.new() -> Keys { Keys {} }
 
@@ -50,8 +54,10 @@ pub fn Keys.is_at_rest(self) -> Bool { not @is_inside and @marker is :opening_da
 pub fn may_start(text: [u8], at: Size) -> Bool { text.get(at + 1) is none | some('-') }
 
 pub fn Keys.read(edit self, byte: u8) -> Report {
+  claim result.follows(old @doubt, byte) and @doubt == result.doubt
+
   @marker = @marker.after(byte, if @is_inside { "END " } else { "BEGIN " })
-  if @marker == :closing_dashes(dashes) {
+  if @marker is :whole {
     report = Report { is_secret: true, secret_before: @doubt }
     if not @is_inside { @found += 1 }
     (@is_inside, @marker, @doubt) = (not @is_inside, :opening_dashes(0), 0)
@@ -59,7 +65,7 @@ pub fn Keys.read(edit self, byte: u8) -> Report {
   }
 
   if not @is_inside {
-    @doubt = if @marker is :opening_dashes(count) { count } else { @doubt + 1 }
+    if @marker is :opening_dashes(count) { @doubt = count } else { @doubt += 1 }
   }
 
   Report { is_secret: @is_inside, doubt: @doubt }

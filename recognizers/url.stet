@@ -57,6 +57,8 @@ pub fn Urls.is_at_rest(self) -> Bool { @stage is :outside and @marker is :nothin
 pub fn may_start(text: [u8], at: Size) -> Bool { text.get(at + 1) is none | some('/' | '\\') }
 
 pub fn Urls.read(edit self, byte: u8) -> Report {
+  claim result.follows(old @doubt, byte) and @doubt == result.doubt
+
   @marker = marker_after(@marker, byte)
   if @marker is :whole {
     (@stage, @doubt, @is_counted) = (:user, 0, false)
@@ -70,7 +72,8 @@ pub fn Urls.read(edit self, byte: u8) -> Report {
   }
 
   stage = stage_after(@stage, byte)
-  @doubt = if @stage is :user or stage is :outside { 0 } else { @doubt - secret_before + 1 }
+  @doubt -= secret_before
+  if @stage is :user or stage is :outside { @doubt = 0 } else { @doubt += 1 }
   @stage = stage
   Report { secret_before, doubt: @doubt }
 }

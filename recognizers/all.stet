@@ -1,0 +1,74 @@
+// Runs all four recognizers side by side.
+
+import ../report { Report }
+import ./card { Cards }
+import ./field { Fields }
+import ./field_name
+import ./key { Keys }
+import ./url { Urls }
+
+// Text that's skipped may have been in doubt for this many bytes, as a short number is.
+pub const max_skipped_doubt = card.min_digits
+
+pub type Recognizers {
+  pub readonly fields: Fields = Fields(),
+  pub readonly urls: Urls = Urls(),
+  pub readonly cards: Cards = Cards(),
+  pub readonly keys: Keys = Keys(),
+}
+
+pub fn Recognizers.new() -> Recognizers { Recognizers {} }
+
+pub spec fn Recognizers.doubt(self) -> Int {
+  max(max(@fields.doubt, @urls.doubt), max(@cards.doubt, @keys.doubt))
+}
+
+pub fn Recognizers.read(edit self, byte: u8) -> Report {
+  claim result.follows((old self).doubt(), byte) and @doubt() == result.doubt
+
+  @fields.read(byte).merged(@urls.read(byte)).merged(@cards.read(byte)).merged(@keys.read(byte))
+}
+
+// Ends the stream, and returns how many of its last bytes that shows to be secret.
+pub fn Recognizers.finish(edit self) -> Size {
+  claim result <= (old self).doubt() and @doubt() == 0
+
+  // The end of the stream settles whatever the end of a line would.
+  report = @read('\n')
+  @keys.finish()
+  report.secret_before
+}
+
+// Reads the start of a text for as long as no secret can begin, and returns how many bytes that is.
+// It's much faster than `read`, as it can look ahead, and only stops at a few kinds of byte.
+pub fn Recognizers.skip(edit self, text: [u8]) -> Size {
+  claim result <= text.size and @doubt() == (old self).doubt()
+
+  is_at_rest =
+    @fields.is_at_rest() and @urls.is_at_rest() and @cards.is_at_rest() and @keys.is_at_rest()
+  if not is_at_rest { return 0 }
+
+  quiet = quiet_start(text)
+  @fields.skip(quiet)
+  quiet.size
+}
+
+const possible_starts = ascii_set("0123456789-:=")
+const digits = ascii_set("0123456789")
+
+// The text up to the first byte that a recognizer has to see.
+fn quiet_start(text: [u8]) -> [u8] {
+  var at: Size = 0
+  loop {
+    at += text[at..].find_in(possible_starts) else return text
+    may_start = match text[at] {
+      '-' => key.may_start(text, at)
+      ':' => url.may_start(text, at) or field_name.may_end(text, at)
+      '=' => field_name.may_end(text, at)
+      else => card.may_start(text, at)
+    }
+
+    if may_start { return text[..at] }
+    at = max(at + 1, text.skip(at, digits))
+  }
+}
