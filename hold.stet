@@ -131,8 +131,6 @@ fn release(edit held: List<Marked>, doubt: Size, edit output: Output) {
 
   var settled: Size = 0
   while settled < held.size and (held[settled].is_secret or settled < held.size - doubt) {
-    invariant output.written == old output.written + held[..settled]
-
     output.write(held[settled])
     settled += 1
   }

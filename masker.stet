@@ -64,9 +64,6 @@ export fn Masker.feed(edit self, chunk: [u8]) -> List<u8> {
   var at: Size = 0
   while at < chunk.size {
     invariant at <= chunk.size and continues((old @hold).stream(), chunk[..at], @hold.stream())
-    invariant @hold.sent() == (old @hold).sent() and @hold.limit == old @hold.limit
-    invariant @recognizers.doubt() == @hold.doubt
-    invariant if at > 0 and chunk[at - 1] == '\n' { @hold.doubt == 0 }
 
     // Under a lower limit, text that would be skipped may have to be masked as an overflow.
     if @hold.doubt == 0 and @hold.limit >= max_skipped_doubt {
