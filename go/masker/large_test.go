@@ -1,0 +1,64 @@
+package masker
+
+import (
+	"bytes"
+	"slices"
+	"strings"
+	"testing"
+)
+
+// Lines of 8 MiB, made to keep one recognizer busy. If a byte's work grew with the length of its
+// line, these would never finish.
+func TestHostileLines(t *testing.T) {
+	const size = 8 << 20
+	fill := func(piece string) string { return strings.Repeat(piece, size/len(piece)) }
+	address := "a://b:" + fill("x")
+	cases := []struct {
+		name       string
+		limit      int
+		text, want string
+		counts     Counts
+	}{
+		{"long name", 4096, fill("a") + "pwd=x", fill("a") + "pwd=[REDACTED]", Counts{Passwords: 1}},
+		{"long gap", 4096, "pwd" + fill(" ") + "=x", "pwd" + fill(" ") + "=[REDACTED]", Counts{Passwords: 1}},
+		{"nested values", 4096, fill("token=[a"), "token=[REDACTED]", Counts{Tokens: size / 8}},
+		{"backslashes", 4096, "pwd=" + fill(`\`), "pwd=[REDACTED]", Counts{Passwords: 1, Overflows: 1}},
+		{"colons", 4096, fill("1:"), fill("1:"), Counts{}},
+		{"digits", 4096, fill("4"), fill("4"), Counts{}},
+		{"cards", 4096, fill("4242-4242-4242-4242 "), "[REDACTED] ", Counts{Cards: size / 20}},
+		{"dashes", 4096, fill("-"), fill("-"), Counts{}},
+		{"endless key", 4096, "-----BEGIN PRIVATE KEY-----" + fill("a\n"), "[REDACTED]", Counts{PrivateKeys: 1}},
+		{"overflow", 4096, address + " ok", "a://b:[REDACTED] ok", Counts{Overflows: 1}},
+		{"held, then released", size, address + " ok", address + " ok", Counts{}},
+		{"held, then masked", size, address + "@c", "a://b:[REDACTED]@c", Counts{URLPasswords: 1}},
+	}
+	for _, c := range cases {
+		t.Run(c.name, func(t *testing.T) {
+			t.Parallel()
+			if text, counts := mask(c.limit, c.text); text != c.want || counts != c.counts {
+				t.Errorf("got %.60q and %+v", text, counts)
+			}
+		})
+	}
+}
+
+func TestLargeLogInAnyChunks(t *testing.T) {
+	log := sampleLog(8 << 20)
+	whole, counts := mask(DefaultHoldLimit, string(log))
+	secrets := int64(bytes.Count(log, []byte("postgres://")))
+	if masked := strings.Count(whole, "//app:[REDACTED]@db:5432/orders token=[REDACTED]\n"); int64(masked) != secrets {
+		t.Errorf("masked %d of %d lines", masked, secrets)
+	}
+	if counts.Tokens != secrets || counts.URLPasswords != secrets {
+		t.Errorf("counted %+v for %d lines", counts, secrets)
+	}
+	for _, chunkSize := range []int{7, 4096} {
+		var chunks []string
+		for chunk := range slices.Chunk(log, chunkSize) {
+			chunks = append(chunks, string(chunk))
+		}
+		if text, chunkedCounts := mask(DefaultHoldLimit, chunks...); text != whole || chunkedCounts != counts {
+			t.Errorf("chunks of %d gave other text or counts", chunkSize)
+		}
+	}
+}
