@@ -13,3 +13,39 @@
 5. No more than the holding limit is ever held. Doubtful text that outgrows it is masked.
 6. Each secret is counted once, under its kind.
 7. No input crashes the shipper.
+
+## Other rules
+Where text can be read two ways, these lean toward masking more.
+
+**Masks and counts**
+- Finds that touch share a mask too. Each find counts, so `password=4111111111111111` is a password and a card. A card that overlaps one already counted isn't counted again.
+- The limit counts held bytes, and may be 0. Bytes that are already known to be secret aren't held, so a value or a key can be any length.
+- Doubt that outgrows the limit is masked to its end and counts as one overflow, as well as any secret that it turns out to be.
+- `Finish` settles doubt as a line break would. Feeding may go on after it, but a secret that it cuts in two isn't recognized as one.
+- If logmask can't read its input, it drops what's still in doubt and exits with 1.
+
+**Field names**
+- A name is letters, digits, `_`, `-` and `.`. It's sensitive if its letters alone, in either case, end with one of these:
+  - Passwords: password, passwords, passwordconfirmation, passwordhash, passwd, passphrase, pwd, and pass (but not bypass or compass).
+  - Tokens: token, secret, secrets, secretkey, secretkeybase, apikey, accesskey, privatekey, credential, credentials, sessionid, and the headers authorization and cookie.
+- It's followed by `=` or `:`, perhaps after quotes, backslashes, blanks or `]`. An `=` or `>` just after that is part of the separator if a blank or a quote follows. So `--password hunter2`, XML elements and percent-encoded names are missed.
+
+**Field values**
+- A value starts after any blanks and never goes past its line. An empty one isn't a find. In `password= user=ann`, the value is `user=ann`.
+- A quoted value keeps its quotes, which may be escaped to any depth. A quote doesn't close it if it's escaped further, doubled, or followed by a letter or digit.
+- A bare value ends at a blank, unless it's a header's. It also ends at `&` if its name follows `?` or `&`, and at `,`, `}` or `]` if its name is quoted and followed by `:`. A bare JSON value such as `null` gets a mask with no quotes.
+- A quote in a bare value ends it if a blank, `,`, `}`, `]`, `)` or the line's end follows. Any other opens a string that's part of the value.
+- A value that starts with `[` or `{` includes all up to the matching bracket, and the rest of that word.
+- If a field starts while 16 values are still open, the rest of the line is masked.
+
+**Web addresses**
+- An address starts at each `://` or `:\/\/`, and ends at whitespace, a control byte, `"`, `<`, `>` or the next address.
+- Its password runs from the first `:` to the last `@` before the path, and may hold `/`, `?` or `#` before its first `@`. But digits followed by one of those are a port. Text after the `:` or an `@` is in doubt until that's settled.
+- A user name passes, even if it's a token, as in `https://abc123@host`.
+
+**Cards**
+- A card has 13 to 19 digits. None starts with 0, one that starts with 1 has 15, and one that starts with 2 has at least 16.
+- It's made of whole runs of digits, joined by single spaces or hyphens, and each run but the last has at least four. What's around it doesn't matter, so digits in a hex id or a long fraction are sometimes masked.
+
+**Private keys**
+- A marker is `-----BEGIN ` or `-----END `, then a label of capitals, digits and spaces that ends with `PRIVATE KEY` or `PRIVATE KEY BLOCK`, then `-----`. The two labels needn't match. Certificates and public keys pass.
