@@ -119,11 +119,31 @@ fn url_password(text: [u8], user: Int) -> Find? {
 fn private_keys(text: [u8]) -> List<Find> {
   var found = List<Find>(), at = 0
   while key_marker(text, at, "-----BEGIN ") is some((start, body)) {
-    at = key_marker(text, body, "-----END ")?.1 else text.size
+    latest_end = unfinished_key_end(text, start)
+    at = key_marker(text[..latest_end], body, "-----END ")?.1 else latest_end
     found.push(Find { kind: :private_key, start, end: at })
   }
 
   found
+}
+
+// Where the key that starts at `start` ends, if it has no END marker.
+fn unfinished_key_end(text: [u8], start: Int) -> Int {
+  lines = text[start..].split('\n').list()
+  is_of_key = lines.map(line => has_key_text(line) or key_marker(line, 0, "-----BEGIN ") is some(_))
+  for count in 50..=lines.size {
+    if not is_of_key[count - 50..count].has(true) {
+      return start + lines[..count].sum(line => line.size + 1) - 1
+    }
+  }
+
+  text.size
+}
+
+fn has_key_text(line: [u8]) -> Bool {
+  line.split_where(byte => not is_alphanumeric(byte) and not `+/\`.bytes.has(byte)).any(run => {
+    run.size >= 60 and run.any(byte => byte is 'A'..='Z') and run.any(byte => byte is 'a'..='z')
+  })
 }
 
 fn key_marker(text: [u8], from: Int, opening: Str) -> (Int, Int)? {
