@@ -1,12 +1,10 @@
 # Notes
 
 ## Open questions
-- **Should a private key that never ends be given up on?** Today everything after its BEGIN line is masked until an END line or the end of the stream, since any cut-off could release part of a key. So a truncated key, or a message that quotes a BEGIN line, hides the log that follows it.
-- **Is every number with a valid check digit a card?** One number in ten has one, so that would mask a tenth of all Unix times. Today a number also needs a first digit and a length that cards have.
-- **Should a token be recognized with no field name before it,** as `ghp_…` or a JWT could be? SPEC.md lists four recognizers, and that isn't one of them, so today it passes.
+None.
 
 ## What must always hold
-1. No part of a recognized secret is released.
+1. No part of a recognized secret is released. That includes a key of any length whose lines are key text.
 2. Where the chunks are cut makes no difference to the text or the counts.
 3. Finds that overlap become one mask, and every other byte passes unchanged and in order.
 4. Text is held only while it's in doubt, so a finished line never waits.
@@ -29,6 +27,7 @@ Where text can be read two ways, these lean toward masking more.
   - Passwords: password, passwords, passwordconfirmation, passwordhash, passwd, passphrase, pwd, and pass (but not bypass or compass).
   - Tokens: token, secret, secrets, secretkey, secretkeybase, apikey, accesskey, privatekey, credential, credentials, sessionid, and the headers authorization and cookie.
 - It's followed by `=` or `:`, perhaps after quotes, backslashes, blanks or `]`. An `=` or `>` just after that is part of the separator if a blank or a quote follows. So `--password hunter2`, XML elements and percent-encoded names are missed.
+- A token with no field name before it, such as `ghp_…` or a JWT, passes.
 
 **Field values**
 - A value starts after any blanks and never goes past its line. An empty one isn't a find. In `password= user=ann`, the value is `user=ann`.
@@ -49,3 +48,4 @@ Where text can be read two ways, these lean toward masking more.
 
 **Private keys**
 - A marker is `-----BEGIN ` or `-----END `, then a label of capitals, digits and spaces that ends with `PRIVATE KEY` or `PRIVATE KEY BLOCK`, then `-----`. The two labels needn't match. Certificates and public keys pass.
+- A key with no END marker ends as README.md says. Its last line is masked, with any carriage return, and that line's line feed passes. A BEGIN marker inside an open key isn't counted as another key.

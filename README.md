@@ -13,6 +13,12 @@ A library for a Go log shipper. It takes a log stream in chunks of any size, and
 
 Text is held back only while it could still turn out to be secret, as `4111 1111` could. [NOTES.md](NOTES.md) has the exact rules, and what they miss.
 
+### A key with no END marker
+It ends with the 50th line in a row that has neither key text nor a private key's BEGIN marker. Key text is a run of 60 or more letters, digits, `+`, `/` or `\` that has both a capital and a small letter. Lines end at a line feed. `Status().InsideKey` says whether a key is open.
+- **A stray marker costs** the rest of its line and the next 50 lines.
+- **That's prolonged** by each line with key text or another BEGIN marker, which starts the 50 again. A long token, base64 data or a long path can be key text, so a log that has such a line in every 50 stays hidden.
+- **A key could get out** if 50 lines in a row have no key text before it's over: if it's wrapped at fewer than 60 characters, or written in hex of one case, or if 50 other lines come between two of its own. What's left of it then passes. A key's short last line isn't key text, but is masked as one of the 50.
+
 ## Running it
 You need Stet, Go 1.24 or later, and a C compiler for cgo. [logmask](go/cmd/logmask/main.go) is a small shipper that writes the masked text to standard output, and the counts to standard error. Its `-hold` flag sets the holding limit, which is 4096 bytes by default.
 
@@ -27,8 +33,6 @@ login password=[REDACTED] card=[REDACTED]
 ```
 
 In your own shipper, make one `Masker` from [go/masker](go/masker/masker.go) for each stream. Send what `Feed` returns for each chunk, and what `Finish` returns at the end. `Status` gives the counts at any time, and `Close` frees the memory. [example_test.go](go/masker/example_test.go) is a whole caller to start from.
-
-**Watch `Status().InsideKey`.** A private key with no END marker hides the rest of its stream, until you call `Finish`.
 
 On one core it masks about 150 MB of ordinary log lines a second, in 64 KiB chunks.
 

@@ -38,7 +38,7 @@ test "keys are counted one by one" {
   expect counted(text) == Counts { private_keys: 2 }
 }
 
-test "a key with no end is masked to the end of the stream, and the shipper can tell" {
+test "the end of the stream ends a key, and the shipper can tell while one is open" {
   var masker = Masker(64)
   expect masker.feed("a -----BEGIN PRIVATE KEY-----\nbm90\n") == "a [REDACTED]".bytes
   expect masker.feed("the next line\n").is_empty()

@@ -130,7 +130,8 @@ fn private_keys(text: [u8]) -> List<Find> {
 // Where the key that starts at `start` ends, if it has no END marker.
 fn unfinished_key_end(text: [u8], start: Int) -> Int {
   lines = text[start..].split('\n').list()
-  is_of_key = lines.map(line => has_key_text(line) or key_marker(line, 0, "-----BEGIN ") is some(_))
+  is_of_key =
+    lines.map(line => has_key_text(line) or key_marker(line, 0, "-----BEGIN ") is not none)
   for count in 50..=lines.size {
     if not is_of_key[count - 50..count].has(true) {
       return start + lines[..count].sum(line => line.size + 1) - 1
