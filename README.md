@@ -13,6 +13,11 @@ A library for a Go log shipper. It takes a log stream in chunks of any size, and
 
 Text is held back only while it could still turn out to be secret, as `4111 1111` could. [NOTES.md](NOTES.md) has the exact rules, and what they miss.
 
+### Coloured logs
+A colour code is the escape byte (27, shown here as `␛`), `[`, any digits and `;`, and then `m`. Codes may stand between a field's name and its `=` or `:`, and between that and the value or its opening quote. They pass unchanged, and the field is read as if they weren't there, so `␛[36mpassword␛[0m=hunter2` gives `␛[36mpassword␛[0m=[REDACTED]`. Once a value has begun, a code is part of it.
+
+Only the raw byte starts a code, and not a spelling such as `\u001b`. So a coloured line that has been escaped, as in JSON, can still leak.
+
 ### A key with no END marker
 It ends with the 50th line in a row that has neither key text nor a private key's BEGIN marker. Key text is a run of 60 or more letters, digits, `+`, `/` or `\` that has both a capital and a small letter. Lines end at a line feed. `Status().InsideKey` says whether a key is open.
 - **A stray marker costs** the rest of its line and the next 50 lines.

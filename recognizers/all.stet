@@ -2,6 +2,7 @@
 
 import ../report { Report }
 import ./card { Cards }
+import ./colour
 import ./field { Fields }
 import ./field_name
 import ./key { Keys }
@@ -53,7 +54,7 @@ pub fn Recognizers.skip(edit self, text: [u8]) -> Size {
   quiet.size
 }
 
-const possible_starts = ascii_set("0123456789-:=")
+const possible_starts = ascii_set("0123456789-:=\u{1b}")
 const digits = ascii_set("0123456789")
 
 // The text up to the first byte that a recognizer has to see.
@@ -64,7 +65,7 @@ fn quiet_start(text: [u8]) -> [u8] {
     may_start = match text[at] {
       '-' => key.may_start(text, at)
       ':' => url.may_start(text, at) or field_name.may_end(text, at)
-      '=' => field_name.may_end(text, at)
+      '=' | colour.escape => field_name.may_end(text, at)
       else => card.may_start(text, at)
     }
 

@@ -20,6 +20,7 @@ fn Reader.read(edit self, byte: u8) -> Report {
     }
     :secret => Report { is_secret: true, secret_before: @doubt }
     :after_secret => Report { secret_before: @doubt }
+    :doubtful_after_secret => Report { secret_before: @doubt, doubt: 1 }
   }
 
   @doubt = report.doubt
@@ -38,7 +39,7 @@ pub type Fields {
 
 pub fn Fields.new() -> Fields { Fields {} }
 
-pub fn Fields.is_at_rest(self) -> Bool { @readers.is_empty() }
+pub fn Fields.is_at_rest(self) -> Bool { @readers.is_empty() and @name.is_at_rest() }
 
 // Reads a run of bytes in which no value starts.
 pub fn Fields.skip(edit self, text: [u8]) { @name.skip(text) }
