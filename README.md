@@ -6,6 +6,7 @@ A library for a Go log shipper. It takes a log stream in chunks of any size, and
 |-|-|-|
 | `passwords` | `DB_PASSWORD=hunter2 ok` | `DB_PASSWORD=[REDACTED] ok` |
 | `tokens` | `{"api_key": "a b"}` | `{"api_key": "[REDACTED]"}` |
+| `tokens` | `X-Auth-Token: Bearer abc.def ok` | `X-Auth-Token: [REDACTED] ok` |
 | `url_passwords` | `postgres://ann:p@ss@db/orders` | `postgres://ann:[REDACTED]@db/orders` |
 | `cards` | `paid by 4111 1111 1111 1111.` | `paid by [REDACTED].` |
 | `private_keys` | All from `-----BEGIN RSA PRIVATE KEY-----` to its END marker | `[REDACTED]` |
