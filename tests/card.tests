@@ -41,6 +41,36 @@ test "other numbers pass" {
   )
 }
 
+test "a fraction's digits don't start a card" {
+  text = """
+    \{"took":0.47635320869933495}
+    1.25 4111 1111 1111 1111
+    4111111111111111.0
+    no.4111111111111111
+
+    """
+  expect masked(text) == """
+    \{"took":0.47635320869933495}
+    1.25 █
+    █.0
+    no.█
+
+    """
+  expect counted(text) == Counts { cards: 3 }
+}
+
+test "only the run straight after a digit and a point is a fraction" {
+  expect_unchanged("1.4111 1111 1111 1111")
+  expect masked("1.2500-4111111111111111") == "1.2500-█"
+  start = each(".", "1..", "1. ", "1 .", "1.\n", "1.x", "1,")
+  expect masked("{start}4111111111111111") == "{start}█"
+}
+
+test "a fraction isn't held, so it can't outgrow the limit" {
+  expect released("took 0.4763") == "took 0.4763"
+  expect masked("took 0.4763 s", 0) == "took 0.4763 s"
+}
+
 test "two cards in a row count as two" {
   expect masked("4111111111111111 5500000000000004") == "█ █"
 
