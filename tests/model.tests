@@ -53,6 +53,7 @@ fn cards(text: [u8]) -> List<Find> {
   var found = List<Find>()
   for start in 0..text.size {
     if not is_one_of(text, start, digits) or is_one_of(text, start - 1, digits) { continue }
+    if is_one_of(text, start - 1, ".") and is_one_of(text, start - 2, digits) { continue }
     for end in start + 13..=min(start + 30, text.size) {
       if not is_one_of(text, end, digits) and is_card(text[start..end]) {
         found.push(Find { kind: :card, start, end })

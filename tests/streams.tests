@@ -23,6 +23,8 @@ const vocabularies: List<List<Text>> = [
     "-",
     "-",
     "x",
+    ".",
+    "0.",
   ],
   ["a://", "a://u:", `:\/\/`, ":", "@", "@", "/", "?", "#", "[", "80", "p", `\`, " ", "<", `"`],
   [
@@ -329,5 +331,20 @@ test "the token after Bearer or Basic doesn't get out, in any field that holds t
     outcome = run_in_chunks(text, 4096, edit rng)
     expect (text, outcome.text.utf8_lossy()) == (text, line.replace("§", "[REDACTED]"))
     expect outcome.counts == Counts { tokens: 1 }
+  }
+}
+
+test "timings printed in full pass unchanged and uncounted" (seed: Int) {
+  var rng = random.new(seed)
+  for _ in 0..streams_per_seed {
+    form =
+      rng.choice([`{"took":§}`, "took=§s", "-§e-05", "[§,§]", "§ §"]) else panic("there are forms")
+    text = form.replace("§", "{rng.float() * F64(1 + rng.below(1000))}")
+    unchanged = Outcome { text: copy text.bytes, counts: Counts {} }
+
+    // Only the digits before the point need room to be held.
+    limit = 3 + rng.below(20)
+    expect run([text.bytes], limit) == unchanged
+    expect run_in_chunks(text, limit, edit rng) == unchanged
   }
 }
