@@ -51,6 +51,7 @@ pub fn Recognizers.skip(edit self, text: [u8]) -> Size {
 
   quiet = quiet_start(text)
   @fields.skip(quiet)
+  @cards.skip(quiet)
   quiet.size
 }
 

@@ -49,6 +49,8 @@ pub type Cards {
   // Any group may start a card, as the second does in "1234 4111 1111 1111 1111". Oldest first.
   candidates: List<Candidate> = [],
   group_size: Size = 0,
+  // Whether this group comes straight after a digit and a ".", and so can't start a card.
+  is_fraction: Bool = false,
 }
   claim every candidate in @candidates { candidate.size <= @doubt }
 
@@ -61,6 +63,11 @@ pub fn may_start(text: [u8], at: Size) -> Bool {
   require at < text.size
 
   text[at..].first_items(min_digits).all(byte => byte is '0'..='9' | ' ' | '-')
+}
+
+// Reads a run of bytes in which no card starts. If it ends in a digit, no digit or "." comes next.
+pub fn Cards.skip(edit self, text: [u8]) {
+  if not text.is_empty() { @is_fraction = text.last_items(2) is ['0'..='9', '.'] }
 }
 
 pub fn Cards.read(edit self, byte: u8) -> Report {
@@ -77,6 +84,7 @@ pub fn Cards.read(edit self, byte: u8) -> Report {
       @candidates.clear()
     }
 
+    @is_fraction = byte == '.' and @group_size > 0
     @group_size = 0
   }
 
@@ -90,7 +98,7 @@ pub fn Cards.read(edit self, byte: u8) -> Report {
 }
 
 fn Cards.add_digit(edit self, digit: Digit) {
-  if @group_size == 0 { @candidates.push(Candidate { first_digit: digit }) }
+  if @group_size == 0 and not @is_fraction { @candidates.push(Candidate { first_digit: digit }) }
   @group_size += 1
   @candidates.retain(candidate => candidate.has_room())
   for edit candidate in @candidates {
