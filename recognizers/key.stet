@@ -88,7 +88,8 @@ pub fn Keys.read(edit self, byte: u8) -> Report {
   @begin = @begin.after(byte, "BEGIN ")
   if @begin is :whole {
     report = Report { is_secret: true, secret_before: @doubt }
-    self = Keys { found: @found + 1, is_inside: true }
+    @found += 1
+    self = Keys { found: @found, is_inside: true }
     return report
   }
 
