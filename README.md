@@ -51,8 +51,9 @@ Four recognizers report which bytes are secret and which are in doubt. For any i
 - `Feed` always ends, and no index or sum can panic, short of a counter passing 2^56.
 
 ## What's only tested
-- That the recognizers find the right bytes, that their reports are merged and passed to the hold intact, and that no secret is in the text that's skipped for speed.
+- That the recognizers find the right bytes, which includes where a key ends, colour codes, `Bearer` and fractions.
+- That their reports are merged and passed to the hold intact, and that no secret is in the text that's skipped for speed.
 - That the cuts between chunks make no difference, that the counts are right, and that doubt ends as early as NOTES.md says.
 - The Go package and the command, including use from several goroutines and hostile lines of 8 MiB.
 
-The tests compare generated streams, cut at random, with a [plain model](tests/model.tests) that sees the whole text. They also plant secrets after random text and look for any part of them in the output.
+The tests compare generated streams, cut at random, with a [plain model](tests/model.tests) that sees the whole text. They also plant secrets after random text and look for any part of them in the output, and check that the log comes back after any text and that printed fractions pass.
