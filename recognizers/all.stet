@@ -49,8 +49,9 @@ pub fn Recognizers.skip(edit self, text: [u8]) -> Size {
     @fields.is_at_rest() and @urls.is_at_rest() and @cards.is_at_rest() and @keys.is_at_rest()
   if not is_at_rest { return 0 }
 
-  quiet = quiet_start(text)
+  quiet = key.settled_start(card.settled_start(quiet_start(text)))
   @fields.skip(quiet)
+  @urls.skip(quiet)
   @cards.skip(quiet)
   quiet.size
 }

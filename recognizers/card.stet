@@ -62,10 +62,18 @@ pub fn Cards.is_at_rest(self) -> Bool { @group_size == 0 and @candidates.is_empt
 pub fn may_start(text: [u8], at: Size) -> Bool {
   require at < text.size
 
-  text[at..].first_items(min_digits).all(byte => byte is '0'..='9' | ' ' | '-')
+  text[at..].first_items(min_digits).all(byte => may_be_in_card(byte))
 }
 
-// Reads a run of bytes in which no card starts. If it ends in a digit, no digit or "." comes next.
+fn may_be_in_card(byte: u8) -> Bool { byte is '0'..='9' | ' ' | '-' }
+
+// The text up to any number at its end, which may still be in doubt.
+pub fn settled_start(text: [u8]) -> [u8] {
+  from = (text.find_last_where(byte => not may_be_in_card(byte)) else -1) + 1
+  text[..from + (text[from..].find_where(byte => byte.is_digit()) else return text)]
+}
+
+// Reads a run of bytes in which no card starts, and that has no number at its end.
 pub fn Cards.skip(edit self, text: [u8]) {
   if not text.is_empty() { @is_fraction = text.last_items(2) is ['0'..='9', '.'] }
 }

@@ -80,6 +80,9 @@ pub fn Keys.is_at_rest(self) -> Bool { not @is_inside and @begin is :opening_das
 // False only if the "-" at `at` is seen not to start a marker.
 pub fn may_start(text: [u8], at: Size) -> Bool { text.get(at + 1) is none | some('-') }
 
+// The text up to a "-" at its end, which is still in doubt.
+pub fn settled_start(text: [u8]) -> [u8] { text[..text.size - Int(text.last() == '-')] }
+
 pub fn Keys.read(edit self, byte: u8) -> Report {
   claim result.follows(old @doubt, byte) and @doubt == result.doubt
 

@@ -56,6 +56,11 @@ pub fn Urls.is_at_rest(self) -> Bool { @stage is :outside and @marker is :nothin
 // False only if the ":" at `at` is seen not to start a "://".
 pub fn may_start(text: [u8], at: Size) -> Bool { text.get(at + 1) is none | some('/' | '\\') }
 
+// Reads a run of bytes in which no address starts.
+pub fn Urls.skip(edit self, text: [u8]) {
+  if text.last() == ':' { @marker = :colon }
+}
+
 pub fn Urls.read(edit self, byte: u8) -> Report {
   claim result.follows(old @doubt, byte) and @doubt == result.doubt
 

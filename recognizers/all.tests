@@ -1,0 +1,43 @@
+import random
+
+// Skips what it can of a text, and checks that `read` would have left the same state.
+fn skipped(text: Str) -> Text {
+  var fast = Recognizers(), slow = Recognizers()
+  size = fast.skip(text)
+  for byte in text.bytes[..size] {
+    report = slow.read(byte)
+    expect not report.is_secret and report.secret_before == 0 and report.doubt <= max_skipped_doubt
+  }
+
+  expect (text, fast.fields, fast.urls) == (text, slow.fields, slow.urls)
+  expect (text, fast.cards, fast.keys) == (text, slow.cards, slow.keys)
+  text.bytes[..size].utf8_lossy()
+}
+
+// The proofs would let `skip` pass over nothing at all, so these keep it fast.
+test skipped {
+  "time=2027-01-06T12:00:01Z took 0.25s\n" => "time=2027-01-06T12:00:01Z took 0.25s\n"
+  "a \u{1b}[36mname\u{1b}[0m=b\n"          => "a "
+  "a, \u{1b}[36mname\u{1b}[0m=b\u{1b}[1;"  => "a, \u{1b}[36mname\u{1b}[0m=b\u{1b}[1;"
+  "user=ann pwd=a"                         => "user=ann pwd"
+  "to http://host"                         => "to http"
+  "card 4111 1111 1111 1111"               => "card "
+  "a -----BEGIN"                           => "a "
+}
+
+test "it stops short of text that's still in doubt" {
+  expect skipped("a 1234 5678--") == "a "
+  expect skipped("pwd2=a") == "pwd"
+  expect skipped("card-4111111111111111") == "card"
+  expect skipped("card:4111111111111111") == "card:"
+}
+
+test "skipping leaves the state that reading would" (seed: Int) {
+  pieces = ["1234", "7", " ", "-", ":", "/", ".", ",", "=", "pwd", "name", "\u{1b}", "[", ";", "m"]
+  var rng = random.new(seed)
+  for _ in 0..100 {
+    var text = ""
+    for _ in 0..rng.below(12) { text.add(pieces[rng.below(pieces.size)]) }
+    _ = skipped(text)
+  }
+}
