@@ -22,3 +22,11 @@ pub fn Report.merged(self, other: Report) -> Report {
 pub spec fn Report.follows(self, doubt: Int, byte: u8) -> Bool {
   @secret_before <= doubt and @doubt <= doubt + 1 and (byte != '\n' or @doubt == 0)
 }
+
+// What the rules in rules/ say a report should be. A stream there can be of any length, so its
+// numbers have no limit.
+pub spec data Ruling { is_secret: Bool = false, secret_before: Int = 0, doubt: Int = 0 }
+
+pub spec fn Report.as_ruling(self) -> Ruling {
+  Ruling { is_secret: @is_secret, secret_before: @secret_before, doubt: @doubt }
+}

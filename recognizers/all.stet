@@ -16,6 +16,8 @@ pub type Recognizers {
   pub readonly urls: Urls = Urls(),
   pub readonly cards: Cards = Cards(),
   pub readonly keys: Keys = Keys(),
+  // All that has been read since the stream began, or was last finished.
+  pub readonly text: ProofOnly<List<u8>> = proof_only([]),
 }
 
 pub fn Recognizers.new() -> Recognizers { Recognizers {} }
@@ -27,7 +29,12 @@ pub spec fn Recognizers.doubt(self) -> Int {
 pub fn Recognizers.read(edit self, byte: u8) -> Report {
   claim result.follows((old self).doubt(), byte) and @doubt() == result.doubt
 
-  @fields.read(byte).merged(@urls.read(byte)).merged(@cards.read(byte)).merged(@keys.read(byte))
+  before = @text
+  @text = proof_only(before + [byte])
+  @fields.read(byte)
+    .merged(@urls.read(byte))
+    .merged(@cards.read(byte, before))
+    .merged(@keys.read(byte))
 }
 
 // Ends the stream, and returns how many of its last bytes that shows to be secret.
@@ -37,6 +44,7 @@ pub fn Recognizers.finish(edit self) -> Size {
   // The end of the stream settles whatever the end of a line would.
   report = @read('\n')
   @keys.finish()
+  @text = proof_only([])
   report.secret_before
 }
 
@@ -53,6 +61,7 @@ pub fn Recognizers.skip(edit self, text: [u8]) -> Size {
   @fields.skip(quiet)
   @urls.skip(quiet)
   @cards.skip(quiet)
+  @text = proof_only(@text + quiet)
   quiet.size
 }
 

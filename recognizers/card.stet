@@ -1,7 +1,10 @@
 // Recognizes card numbers: 13 to 19 digits with a valid check digit, written in one piece or in
 // groups with a space or a hyphen between them.
 
+part proofs/card
+
 import ../report { Report }
+import ../rules/card as rules
 
 type Digit = Int where 0 <= it <= 9
 
@@ -43,6 +46,11 @@ fn Candidate.is_card(self) -> Bool {
 
 fn Candidate.has_room(self) -> Bool { @digits < lengths(@first_digit).1 }
 
+fn Candidate.add_digit(edit self, digit: Digit) {
+  @digits += 1
+  @luhn.add(digit)
+}
+
 pub type Cards {
   pub readonly found: Int = 0,
   pub readonly doubt: Size = 0,
@@ -78,46 +86,74 @@ pub fn Cards.skip(edit self, text: [u8]) {
   if not text.is_empty() { @is_fraction = text.last_items(2) is ['0'..='9', '.'] }
 }
 
-pub fn Cards.read(edit self, byte: u8) -> Report {
+// `before` is all that has been read so far. Only the proofs look at it.
+pub fn Cards.read(edit self, byte: u8, before: ProofOnly<List<u8>>) -> Report {
   claim result.follows(old @doubt, byte) and @doubt == result.doubt
+  claim if (old self).has_read(before) {
+    @has_read(before + [byte])
+      and result.as_ruling() == rules.ruling(before, byte)
+      and @found == old @found + Int(rules.is_counted(before, byte))
+  }
 
+  proof after_byte(before, byte)
   var secret_before: Size = 0
   if byte.is_digit() {
-    @add_digit(Int(byte) - '0')
+    @add_digit(Int(byte) - '0', before)
   } else {
-    if @group_size > 0 { secret_before = @end_group() }
-    if byte is ' ' | '-' and @group_size >= min_group_size {
-      @candidates.retain(candidate => candidate.has_room())
-    } else {
-      @candidates.clear()
-    }
-
-    @is_fraction = byte == '.' and @group_size > 0
-    @group_size = 0
+    if @group_size > 0 { secret_before = @count_card(before) }
+    @end_group(byte, before)
   }
 
-  @doubt = 0
-  for edit candidate in @candidates {
-    candidate.size += 1
-    @doubt = max(@doubt, candidate.size)
-  }
-
+  @doubt = grow(edit @candidates, proof_only(before + [byte]))
   Report { secret_before, doubt: @doubt }
 }
 
-fn Cards.add_digit(edit self, digit: Digit) {
+fn Cards.add_digit(edit self, digit: Digit, before: ProofOnly<List<u8>>) {
+  spec text = before + [u8(digit + '0')]
+  claim if (old self).has_read(before) {
+    are_candidates(@candidates, text, 1, rules.counted_to(before)) and @knows_group(text)
+  }
+
+  proof after_byte(before, u8(digit + '0'))
   if @group_size == 0 and not @is_fraction { @candidates.push(Candidate { first_digit: digit }) }
   @group_size += 1
+  spec opened = @candidates
   @candidates.retain(candidate => candidate.has_room())
-  for edit candidate in @candidates {
-    candidate.digits += 1
-    candidate.luhn.add(digit)
+  spec kept = @candidates
+  for edit candidate in @candidates { candidate.add_digit(digit) }
+  proof if (old self).has_read(before) {
+    after_digit(old self, opened, kept, @candidates, before, digit)
   }
 }
 
 // Returns the size of the longest card that ends here, or 0 if none does.
-fn Cards.end_group(edit self) -> Size {
+fn Cards.count_card(edit self, text: ProofOnly<List<u8>>) -> Size {
+  proved require @group_size > 0
+  spec is_new = rules.has_card_from(text, rules.counted_to(text))
+  claim if (old self).has_read(text) {
+    result == rules.longest_card(text)
+      and @found == old @found + Int(is_new)
+      and are_candidates(
+        @candidates,
+        text,
+        0,
+        if is_new { text.size } else { rules.counted_to(text) },
+      )
+  }
+
+  prove if @has_read(text) {
+    every candidate in @candidates {
+      candidate.is_card() == rules.is_card(text, text.size - candidate.size)
+    }
+  }
+
   size = @candidates.first_where(candidate => candidate.is_card())?.size else return 0
+  prove if @has_read(text) { rules.is_card(text, text.size - size) }
+  prove if @has_read(text) {
+    every candidate in @candidates { not candidate.is_card() or candidate.size <= size }
+  }
+
+  prove if @has_read(text) { size == rules.longest_card(text) }
 
   // Two cards in a row can have a third valid number across their join, which isn't another card.
   if @candidates.any(candidate => candidate.is_card() and not candidate.overlaps_counted_card) {
@@ -126,4 +162,49 @@ fn Cards.end_group(edit self) -> Size {
   }
 
   size
+}
+
+fn Cards.end_group(edit self, byte: u8, before: ProofOnly<List<u8>>) {
+  proved require not byte.is_digit()
+  spec text = before + [byte]
+  spec counted_to = rules.counted_to(text)
+  claim if (old self).knows_group(before)
+      and are_candidates(old @candidates, before, 0, counted_to) {
+    are_candidates(@candidates, text, 1, counted_to) and @knows_group(text)
+  }
+
+  proof after_byte(before, byte)
+  if byte is ' ' | '-' and @group_size >= min_group_size {
+    @candidates.retain(candidate => candidate.has_room())
+  } else {
+    @candidates.clear()
+  }
+
+  @is_fraction = byte == '.' and @group_size > 0
+  @group_size = 0
+}
+
+// Adds the byte that was just read to each candidate's size, and returns the largest.
+fn grow(edit candidates: [Candidate], text: ProofOnly<List<u8>>) -> Size {
+  spec counted_to = rules.counted_to(text)
+  claim if are_candidates(old candidates, text, 1, counted_to) {
+    are_candidates(candidates, text, 0, counted_to) and result == rules.doubt(text)
+  }
+
+  var largest: Size = 0
+  for at, edit candidate in candidates {
+    invariant largest == 0 or any i in 0..at { candidates[i].size == largest }
+
+    candidate.size += 1
+    largest = max(largest, candidate.size)
+  }
+
+  prove every candidate in candidates { candidate.size <= largest }
+  prove if are_candidates(old candidates, text, 1, counted_to) {
+    are_candidates(candidates, text, 0, counted_to)
+  }
+
+  prove if are_candidates(candidates, text, 0, counted_to) { largest <= rules.doubt(text) }
+  prove if are_candidates(candidates, text, 0, counted_to) { largest >= rules.doubt(text) }
+  largest
 }

@@ -1,0 +1,150 @@
+part of card
+
+// Whether this is the state after reading `text`.
+pub spec fn Cards.has_read(self, text: [u8]) -> Bool {
+  @doubt == rules.doubt(text)
+    and @knows_group(text)
+    and are_candidates(@candidates, text, 0, rules.counted_to(text))
+}
+
+spec fn Cards.knows_group(self, text: [u8]) -> Bool {
+  @group_size == last_digits(text)
+    and @is_fraction == rules.follows_point(text, text.size - @group_size)
+}
+
+spec fn last_digits(text: [u8]) -> Int {
+  claim 0 <= result <= text.size and not rules.is_digit_at(text, text.size - result - 1)
+  claim every at in text.size - result..text.size { rules.is_digit_at(text, at) }
+
+  if rules.is_digit_at(text, text.size - 1) { last_digits(text[..text.size - 1]) + 1 } else { 0 }
+}
+
+// Whether there's a candidate for all that may become a card, and for nothing else. Their sizes
+// leave out the text's last `lag` bytes.
+spec fn are_candidates(candidates: [Candidate], text: [u8], lag: Int, counted_to: Int) -> Bool {
+  (every candidate in candidates {
+    candidate.describes(text, text.size - lag - candidate.size, counted_to)
+  })
+    and (every start in 0..text.size {
+      if rules.may_become_card(text, start) {
+        any candidate in candidates { candidate.size == text.size - lag - start }
+      }
+    })
+    and is_oldest_first(candidates)
+}
+
+spec fn is_oldest_first(candidates: [Candidate]) -> Bool {
+  every i in 0..candidates.size {
+    every j in i + 1..candidates.size { candidates[i].size >= candidates[j].size }
+  }
+}
+
+spec fn Candidate.describes(self, text: [u8], start: Int, counted_to: Int) -> Bool {
+  rules.may_become_card(text, start)
+    and @first_digit == text[start] - '0'
+    and @digits == rules.digit_count(text[start..])
+    and @luhn.sum == rules.luhn_sum(text[start..], false) % 10
+    and @luhn.other_sum == rules.luhn_sum(text[start..], true) % 10
+    and @overlaps_counted_card == (start < counted_to)
+}
+
+// How one more byte changes what the rules say of each start.
+proof fn after_byte(before: [u8], byte: u8) {
+  spec text = before + [byte]
+  claim last_digits(text) == if byte.is_digit() { last_digits(before) + 1 } else { 0 }
+  claim rules.may_become_card(text, before.size)
+    == (byte is '1'..='9'
+      and last_digits(before) == 0
+      and not rules.follows_point(before, before.size))
+  claim every start in 0..before.size {
+    rules.may_become_card(text, start)
+      == (rules.may_become_card(before, start)
+        and rules.digit_count(before[start..]) < rules.most_digits(before[start])
+        and (byte.is_digit() or (byte is ' ' | '-' and last_digits(before) >= 4)))
+  }
+
+  claim every start in 0..=before.size { text[start..] == before[start..] + [byte] }
+}
+
+spec fn Candidate.is_after_digit(self, earlier: Candidate, digit: Int) -> Bool {
+  doubled = 2 * digit / 10 + 2 * digit % 10
+  @first_digit == earlier.first_digit
+    and @size == earlier.size
+    and @digits == earlier.digits + 1
+    and @overlaps_counted_card == earlier.overlaps_counted_card
+    and @luhn.sum == (earlier.luhn.other_sum + digit) % 10
+    and @luhn.other_sum == (earlier.luhn.sum + doubled) % 10
+}
+
+proof fn describes_after_digit(
+  earlier: Candidate,
+  candidate: Candidate,
+  before: [u8],
+  digit: Digit,
+  counted_to: Int,
+) {
+  require candidate.is_after_digit(earlier, digit), earlier.has_room(), counted_to <= before.size
+  require earlier.describes(before, before.size - earlier.size, counted_to)
+    or (earlier == Candidate { first_digit: digit }
+      and last_digits(before) == 0
+      and not rules.follows_point(before, before.size))
+  claim candidate.describes(before + [u8(digit + '0')], before.size - candidate.size, counted_to)
+
+  after_byte(before, u8(digit + '0'))
+  spec text = before + [u8(digit + '0')]
+  spec start = before.size - candidate.size
+  prove text[start..] == before[start..] + [u8(digit + '0')]
+  prove rules.luhn_sum(text[start..], false) == rules.luhn_sum(before[start..], true) + digit
+  prove rules.luhn_sum(text[start..], true)
+    == rules.luhn_sum(before[start..], false) + 2 * digit / 10 + 2 * digit % 10
+  prove rules.digit_count(text[start..]) == rules.digit_count(before[start..]) + 1
+}
+
+proof fn after_digit(
+  cards: Cards,
+  opened: [Candidate],
+  kept: [Candidate],
+  added: [Candidate],
+  before: [u8],
+  digit: Digit,
+) {
+  require cards.has_read(before)
+  require opened
+    == cards.candidates
+      + if cards.group_size == 0 and not cards.is_fraction {
+        [Candidate { first_digit: digit }]
+      } else {
+        []
+      }
+
+  require kept == opened.filter(candidate => candidate.has_room())
+  require added.size == kept.size,
+    every i in 0..kept.size { added[i].is_after_digit(kept[i], digit) }
+  claim are_candidates(added, before + [u8(digit + '0')], 1, rules.counted_to(before))
+
+  spec text = before + [u8(digit + '0')]
+  spec counted_to = rules.counted_to(before)
+  after_byte(before, u8(digit + '0'))
+  prove is_oldest_first(opened)
+  prove is_oldest_first(kept)
+  prove is_oldest_first(added)
+  prove every i in 0..kept.size {
+    added[i].describes(text, before.size - added[i].size, counted_to)
+  } by {
+    describes_after_digit(kept[i], added[i], before, digit, counted_to)
+  }
+
+  prove every start in 0..text.size {
+    if rules.may_become_card(text, start) {
+      any candidate in opened {
+        candidate.size == before.size - start and candidate.has_room()
+      }
+    }
+  }
+
+  prove every start in 0..text.size {
+    if rules.may_become_card(text, start) {
+      any candidate in kept { candidate.size == before.size - start }
+    }
+  }
+}
