@@ -34,7 +34,7 @@ pub fn Recognizers.read(edit self, byte: u8) -> Report {
   @fields.read(byte)
     .merged(@urls.read(byte))
     .merged(@cards.read(byte, before))
-    .merged(@keys.read(byte))
+    .merged(@keys.read(byte, before))
 }
 
 // Ends the stream, and returns how many of its last bytes that shows to be secret.
