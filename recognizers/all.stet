@@ -32,7 +32,7 @@ pub fn Recognizers.read(edit self, byte: u8) -> Report {
   before = @text
   @text = proof_only(before + [byte])
   @fields.read(byte)
-    .merged(@urls.read(byte))
+    .merged(@urls.read(byte, before))
     .merged(@cards.read(byte, before))
     .merged(@keys.read(byte, before))
 }

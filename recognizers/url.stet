@@ -1,7 +1,10 @@
 // Recognizes the password in a web address, as in "postgres://ann:hunter2@db/orders". It runs from
 // the first ":" after the "://" to the last "@" before the path, since people don't escape theirs.
 
+part proofs/url
+
 import ../report { Report }
+import ../rules/url as rules
 
 // How much of a "://" has just been read.
 type Marker = nothing | colon | one_slash | whole
@@ -61,9 +64,17 @@ pub fn Urls.skip(edit self, text: [u8]) {
   if text.last() == ':' { @marker = :colon }
 }
 
-pub fn Urls.read(edit self, byte: u8) -> Report {
+// `before` is all that has been read so far. Only the proofs look at it.
+pub fn Urls.read(edit self, byte: u8, before: ProofOnly<List<u8>>) -> Report {
   claim result.follows(old @doubt, byte) and @doubt == result.doubt
+  claim if (old self).has_read(before) {
+    @has_read(before + [byte])
+      and result.as_ruling() == rules.ruling(before, byte)
+      and @found == old @found + Int(rules.is_counted(before, byte))
+  }
 
+  proof marker_after_byte(before, byte)
+  proof if not rules.starts_address(before + [byte]) { address_after_byte(before, byte) }
   @marker = marker_after(@marker, byte)
   if @marker is :whole {
     (@stage, @doubt, @is_counted) = (:user, 0, false)

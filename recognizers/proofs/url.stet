@@ -1,0 +1,77 @@
+part of url
+
+// Whether this is the state after reading `text`.
+pub spec fn Urls.has_read(self, text: [u8]) -> Bool {
+  @marker == marker_in(text)
+    and @stage == stage_in(rules.last_address(text))
+    and @doubt == rules.doubt(text)
+    and if @stage is not :outside {
+      @is_counted == (rules.after_user(text) is some(rest) and rules.has_password(rest))
+    }
+}
+
+spec fn marker_in(text: [u8]) -> Marker {
+  if rules.starts_address(text) { return :whole }
+  rest = rules.before_backslashes(text)
+  if rest.last() == ':' { return :colon }
+  if rules.before_slash(rest)?.last() == ':' { :one_slash } else { :nothing }
+}
+
+spec fn stage_in(last_address: [u8]?) -> Stage {
+  address = last_address else return :outside
+  colon = address.find_where(byte => rules.ends_user(byte)) else return :user
+  if address[colon] == ':' { stage_after_user(address[colon + 1..]) } else { :outside }
+}
+
+spec fn stage_after_user(rest: [u8]) -> Stage {
+  if rules.has_path(rest) { return :outside }
+  if rest.has('@') { return :host }
+  if rest.size == 0 { :after_colon } else if rules.is_port(rest) { :port } else { :password }
+}
+
+proof fn marker_after_byte(before: [u8], byte: u8) {
+  claim marker_in(before + [byte]) == marker_after(marker_in(before), byte)
+
+  prove (before + [byte])[..before.size] == before
+}
+
+proof fn rest_after_byte(rest: [u8], byte: u8) {
+  require not rules.ends_address(byte)
+  claim stage_after_user(rest + [byte]) == stage_after(stage_after_user(rest), byte)
+
+  prove every at in 0..=rest.size { (rest + [byte])[..at] == rest[..at] }
+  prove rules.has_path(rest + [byte])
+    == (rules.has_path(rest)
+      or (byte is '/' | '?' | '#' and (rules.is_port(rest) or rest.has('@'))))
+  prove rules.is_port(rest + [byte])
+    == if rest.size == 0 {
+      byte.is_digit()
+    } else {
+      rules.is_port(rest) and byte is '0'..='9' | '\\'
+    }
+}
+
+proof fn address_after_byte(before: [u8], byte: u8) {
+  require not rules.starts_address(before + [byte])
+
+  spec stage = stage_in(rules.last_address(before))
+  spec next = stage_after(stage, byte)
+  claim stage_in(rules.last_address(before + [byte])) == next
+  claim (rules.after_user(before) is none) == (stage is :outside | :user)
+  claim if next is :outside | :user {
+    rules.after_user(before + [byte]) is none
+  } else {
+    rules.after_user(before + [byte]) is some(longer)
+      and longer == if rules.after_user(before) is some(rest) { rest + [byte] } else { [] }
+  }
+
+  prove (before + [byte])[..before.size] == before
+  if rules.last_address(before) is some(address) and not rules.ends_address(byte) {
+    prove rules.last_address(before + [byte]) == address + [byte]
+    if address.find_where(each => rules.ends_user(each)) is some(colon) {
+      prove (address + [byte]).find_where(each => rules.ends_user(each)) == colon
+      prove (address + [byte])[colon + 1..] == address[colon + 1..] + [byte]
+      rest_after_byte(address[colon + 1..], byte)
+    }
+  }
+}
