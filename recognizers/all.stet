@@ -31,7 +31,7 @@ pub fn Recognizers.read(edit self, byte: u8) -> Report {
 
   before = @text
   @text = proof_only(before + [byte])
-  @fields.read(byte)
+  @fields.read(byte, before)
     .merged(@urls.read(byte, before))
     .merged(@cards.read(byte, before))
     .merged(@keys.read(byte, before))

@@ -44,7 +44,8 @@ pub fn Fields.is_at_rest(self) -> Bool { @readers.is_empty() and @name.is_at_res
 // Reads a run of bytes in which no value starts.
 pub fn Fields.skip(edit self, text: [u8]) { @name.skip(text) }
 
-pub fn Fields.read(edit self, byte: u8) -> Report {
+// `before` is all that has been read so far. Only the proofs look at it.
+pub fn Fields.read(edit self, byte: u8, before: ProofOnly<List<u8>>) -> Report {
   claim result.follows(old @doubt, byte) and @doubt == result.doubt
 
   var report = Report {}
@@ -62,7 +63,7 @@ pub fn Fields.read(edit self, byte: u8) -> Report {
 
   @doubt = report.doubt
   @readers.retain(reader => not reader.value.is_over())
-  if @name.read(byte) is some(field) { @open(field) }
+  if @name.read(byte, before) is some(field) { @open(field) }
   report
 }
 

@@ -1,7 +1,7 @@
 // The field that a text's last byte introduces.
 fn field_after(text: Str) -> Field? {
   var name = Name(), field: Field? = none
-  for byte in text.bytes { field = name.read(byte) }
+  for byte in text.bytes { field = name.read(byte, proof_only([])) }
   field
 }
 
