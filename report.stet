@@ -30,3 +30,11 @@ pub spec data Ruling { is_secret: Bool = false, secret_before: Int = 0, doubt: I
 pub spec fn Report.as_ruling(self) -> Ruling {
   Ruling { is_secret: @is_secret, secret_before: @secret_before, doubt: @doubt }
 }
+
+pub spec fn Ruling.merged(self, other: Ruling) -> Ruling {
+  Ruling {
+    is_secret: @is_secret or other.is_secret,
+    secret_before: max(@secret_before, other.secret_before),
+    doubt: max(@doubt, other.doubt),
+  }
+}
