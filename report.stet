@@ -38,3 +38,8 @@ pub spec fn Ruling.merged(self, other: Ruling) -> Ruling {
     doubt: max(@doubt, other.doubt),
   }
 }
+
+// Whether nothing is secret, and no more than `doubt` bytes are in doubt.
+pub spec fn Ruling.is_quiet(self, doubt: Int) -> Bool {
+  not @is_secret and @secret_before == 0 and @doubt <= doubt
+}

@@ -59,8 +59,8 @@ pub fn Recognizers.skip(edit self, text: [u8]) -> Size {
 
   quiet = key.settled_start(card.settled_start(quiet_start(text)))
   @fields.skip(quiet)
-  @urls.skip(quiet)
-  @cards.skip(quiet)
+  @urls.skip(quiet, @text)
+  @cards.skip(quiet, @text)
   @text = proof_only(@text + quiet)
   quiet.size
 }

@@ -82,7 +82,13 @@ pub fn settled_start(text: [u8]) -> [u8] {
 }
 
 // Reads a run of bytes in which no card starts, and that has no number at its end.
-pub fn Cards.skip(edit self, text: [u8]) {
+pub fn Cards.skip(edit self, text: [u8], before: ProofOnly<List<u8>>) {
+  claim @found == old @found and @doubt == old @doubt
+  claim if (old self).has_read(before) and (old self).is_at_rest() and is_quiet(text) {
+    @has_read(before + text) and finds_nothing(before, text)
+  }
+
+  proof if @has_read(before) and @is_at_rest() and is_quiet(text) { quiet_text(self, before, text) }
   if not text.is_empty() { @is_fraction = text.last_items(2) is ['0'..='9', '.'] }
 }
 

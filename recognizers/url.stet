@@ -60,7 +60,13 @@ pub fn Urls.is_at_rest(self) -> Bool { @stage is :outside and @marker is :nothin
 pub fn may_start(text: [u8], at: Size) -> Bool { text.get(at + 1) is none | some('/' | '\\') }
 
 // Reads a run of bytes in which no address starts.
-pub fn Urls.skip(edit self, text: [u8]) {
+pub fn Urls.skip(edit self, text: [u8], before: ProofOnly<List<u8>>) {
+  claim @found == old @found and @doubt == old @doubt
+  claim if (old self).has_read(before) and (old self).is_at_rest() and is_quiet(text) {
+    @has_read(before + text) and finds_nothing(before, text)
+  }
+
+  proof if @has_read(before) and @is_at_rest() and is_quiet(text) { quiet_text(before, text) }
   if text.last() == ':' { @marker = :colon }
 }
 

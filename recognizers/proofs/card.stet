@@ -148,3 +148,64 @@ proof fn after_digit(
     }
   }
 }
+
+// Whether every number in the text is seen to end too soon to be a card.
+pub spec fn is_quiet(text: [u8]) -> Bool {
+  every at in 0..text.size { not text[at].is_digit() or ends_soon(text, at) }
+}
+
+pub spec fn ends_soon(text: [u8], at: Int) -> Bool {
+  any end in at..at + min_digits { text.get(end) is some(byte) and not may_be_in_card(byte) }
+}
+
+pub spec fn finds_nothing(before: [u8], text: [u8]) -> Bool {
+  every at, byte in text {
+    rules.ruling(before + text[..at], byte).is_quiet(min_digits)
+      and not rules.is_counted(before + text[..at], byte)
+  }
+}
+
+proof fn no_earlier_start(before: [u8], text: [u8]) {
+  require rules.doubt(before) == 0
+  claim every start in 0..before.size { not rules.may_become_card(before + text, start) }
+
+  if text.last() is some(byte) {
+    no_earlier_start(before, text[..text.size - 1])
+    after_byte(before + text[..text.size - 1], byte)
+    prove before + text[..text.size - 1] + [byte] == before + text
+  }
+}
+
+proof fn quiet_prefix(before: [u8], text: [u8], size: Int) {
+  require rules.doubt(before) == 0, is_quiet(text), 0 <= size <= text.size
+
+  spec so_far = before + text[..size]
+  claim rules.doubt(so_far) < if size == text.size { 1 } else { min_digits }
+  claim every start in 0..so_far.size { not rules.is_card(so_far, start) }
+
+  no_earlier_start(before, text[..size])
+  spec start = so_far.size - rules.doubt(so_far)
+  if start < so_far.size {
+    prove ends_soon(text, start - before.size)
+    prove every end in start - before.size..size { may_be_in_card(text[end]) } by {
+      prove so_far[before.size + end] == text[end]
+    }
+  }
+}
+
+proof fn quiet_text(cards: Cards, before: [u8], text: [u8]) {
+  require cards.has_read(before), cards.is_at_rest(), is_quiet(text)
+  claim cards.doubt == 0 and rules.doubt(before + text) == 0 and last_digits(before + text) == 0
+  claim finds_nothing(before, text)
+
+  quiet_prefix(before, text, text.size)
+  prove text[..text.size] == text
+  prove every at, byte in text {
+    rules.ruling(before + text[..at], byte).is_quiet(min_digits)
+      and not rules.is_counted(before + text[..at], byte)
+  } by {
+    quiet_prefix(before, text, at)
+    quiet_prefix(before, text, at + 1)
+    prove before + text[..at] + [byte] == before + text[..at + 1]
+  }
+}

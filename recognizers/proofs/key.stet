@@ -63,3 +63,57 @@ proof fn body_after_byte(keys: Keys, before: [u8], byte: u8) {
   whole_marker(begin, body, "BEGIN ")
   whole_marker(end, body, "END ")
 }
+
+// Whether every "-" in the text is seen not to start a marker.
+pub spec fn is_quiet(text: [u8]) -> Bool {
+  every at in 0..text.size {
+    text[at] != '-' or (at + 1 < text.size and text[at + 1] != '-')
+  }
+}
+
+pub spec fn finds_nothing(before: [u8], text: [u8]) -> Bool {
+  every at, byte in text {
+    rules.ruling(before + text[..at], byte).is_quiet(1)
+      and not rules.begins_key(before + text[..at], byte)
+  }
+}
+
+// Keys that are at rest have nothing to do when text is skipped.
+pub proof fn Keys.skips(self, before: [u8], text: [u8]) {
+  require @has_read(before), @is_at_rest(), is_quiet(text)
+  claim @has_read(before + text) and finds_nothing(before, text)
+
+  quiet_prefix(self, before, text, text.size)
+  prove text[..text.size] == text
+  prove every at, byte in text {
+    rules.ruling(before + text[..at], byte).is_quiet(1)
+      and not rules.begins_key(before + text[..at], byte)
+  } by {
+    quiet_prefix(self, before, text, at)
+    begin_after_byte(
+      :opening_dashes(Int(text.get(at - 1) == '-')),
+      rules.last_stretch(before + text[..at]).text,
+      byte,
+    )
+  }
+}
+
+proof fn quiet_prefix(keys: Keys, before: [u8], text: [u8], size: Int) {
+  require keys.has_read(before), keys.is_at_rest(), is_quiet(text), 0 <= size <= text.size
+
+  spec stretch = rules.last_stretch(before + text[..size])
+  spec count = Int(text.get(size - 1) == '-')
+  claim not stretch.is_key and Marker.opening_dashes(count).has_read(stretch.text, "BEGIN ")
+  claim rules.marker_size(stretch.text, "BEGIN ") == count
+
+  if size > 0 {
+    spec earlier = before + text[..size - 1]
+    quiet_prefix(keys, before, text, size - 1)
+    begin_after_byte(
+      :opening_dashes(Int(text.get(size - 2) == '-')),
+      rules.last_stretch(earlier).text,
+      text[size - 1],
+    )
+    prove before + text[..size] == earlier + [text[size - 1]]
+  }
+}

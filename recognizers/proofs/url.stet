@@ -75,3 +75,51 @@ proof fn address_after_byte(before: [u8], byte: u8) {
     }
   }
 }
+
+// Whether no ":" in the text is seen to start a "://".
+pub spec fn is_quiet(text: [u8]) -> Bool {
+  every at in 1..text.size { text[at - 1] != ':' or text[at] is not '/' | '\\' }
+}
+
+pub spec fn finds_nothing(before: [u8], text: [u8]) -> Bool {
+  every at, byte in text {
+    rules.ruling(before + text[..at], byte).is_quiet(0)
+      and not rules.is_counted(before + text[..at], byte)
+  }
+}
+
+spec fn is_outside(text: [u8], marker: Marker) -> Bool {
+  marker_in(text) == marker
+    and stage_in(rules.last_address(text)) is :outside
+    and rules.after_user(text) is none
+}
+
+proof fn quiet_prefix(before: [u8], text: [u8], size: Int) {
+  require is_outside(before, :nothing), is_quiet(text), 0 <= size <= text.size
+  claim is_outside(before + text[..size], if text.get(size - 1) == ':' { :colon } else { :nothing })
+
+  if size > 0 {
+    spec earlier = before + text[..size - 1]
+    quiet_prefix(before, text, size - 1)
+    marker_after_byte(earlier, text[size - 1])
+    address_after_byte(earlier, text[size - 1])
+    prove before + text[..size] == earlier + [text[size - 1]]
+  }
+}
+
+proof fn quiet_text(before: [u8], text: [u8]) {
+  require is_outside(before, :nothing), is_quiet(text)
+  claim is_outside(before + text, if text.last() == ':' { :colon } else { :nothing })
+  claim finds_nothing(before, text)
+
+  quiet_prefix(before, text, text.size)
+  prove text[..text.size] == text
+  prove every at, byte in text {
+    rules.ruling(before + text[..at], byte).is_quiet(0)
+      and not rules.is_counted(before + text[..at], byte)
+  } by {
+    quiet_prefix(before, text, at)
+    quiet_prefix(before, text, at + 1)
+    prove before + text[..at] + [byte] == before + text[..at + 1]
+  }
+}
