@@ -58,7 +58,7 @@ pub fn Recognizers.skip(edit self, text: [u8]) -> Size {
   if not is_at_rest { return 0 }
 
   quiet = key.settled_start(card.settled_start(quiet_start(text)))
-  @fields.skip(quiet)
+  @fields.skip(quiet, @text)
   @urls.skip(quiet, @text)
   @cards.skip(quiet, @text)
   @text = proof_only(@text + quiet)

@@ -58,7 +58,19 @@ pub fn Fields.new() -> Fields { Fields {} }
 pub fn Fields.is_at_rest(self) -> Bool { @readers.is_empty() and @name.is_at_rest() }
 
 // Reads a run of bytes in which no value starts.
-pub fn Fields.skip(edit self, text: [u8]) { @name.skip(text) }
+pub fn Fields.skip(edit self, text: [u8], before: ProofOnly<List<u8>>) {
+  claim @passwords == old @passwords and @tokens == old @tokens and @doubt == old @doubt
+  claim if (old self).has_read(before) and (old self).is_at_rest() and field_name.is_quiet(text) {
+    @has_read(before + text) and finds_nothing(before, text)
+  }
+
+  proof if @has_read(before) and @is_at_rest() and field_name.is_quiet(text) {
+    no_value_opens(self, before, text, text.size)
+  }
+
+  prove text[..text.size] == text
+  @name.skip(text, before)
+}
 
 // `before` is all that has been read so far. Only the proofs look at it.
 pub fn Fields.read(edit self, byte: u8, before: ProofOnly<List<u8>>) -> Report {
