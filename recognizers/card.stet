@@ -69,6 +69,7 @@ pub fn Cards.is_at_rest(self) -> Bool { @group_size == 0 and @candidates.is_empt
 // False only if the number that starts at `at` is seen to end too soon.
 pub fn may_start(text: [u8], at: Size) -> Bool {
   require at < text.size
+  claim result or ends_soon(text, at)
 
   text[at..].first_items(min_digits).all(byte => may_be_in_card(byte))
 }
@@ -77,6 +78,8 @@ fn may_be_in_card(byte: u8) -> Bool { byte is '0'..='9' | ' ' | '-' }
 
 // The text up to any number at its end, which may still be in doubt.
 pub fn settled_start(text: [u8]) -> [u8] {
+  claim result.is_prefix_of(text) and is_settled(result)
+
   from = (text.find_last_where(byte => not may_be_in_card(byte)) else -1) + 1
   text[..from + (text[from..].find_where(byte => byte.is_digit()) else return text)]
 }

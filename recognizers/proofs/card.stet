@@ -209,3 +209,18 @@ proof fn quiet_text(cards: Cards, before: [u8], text: [u8]) {
     prove before + text[..at] + [byte] == before + text[..at + 1]
   }
 }
+
+// Whether something that can't be in a card comes after the text's last digit.
+pub spec fn is_settled(text: [u8]) -> Bool {
+  every at in 0..text.size {
+    not text[at].is_digit() or any end in at..text.size { not may_be_in_card(text[end]) }
+  }
+}
+
+// After a line feed, it's as if nothing had been read.
+pub proof fn Cards.forgets(self, before: [u8]) {
+  require @has_read(before + ['\n'])
+  claim @has_read([])
+
+  after_byte(before, '\n')
+}

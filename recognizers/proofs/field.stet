@@ -37,3 +37,12 @@ proof fn no_value_opens(fields: Fields, before: [u8], text: [u8], size: Int) {
     prove before + text[..0] == before
   }
 }
+
+// After a line feed, it's as if nothing had been read.
+pub proof fn Fields.forgets(self, before: [u8]) {
+  require @has_read(before + ['\n'])
+  claim @has_read([])
+
+  prove (before + ['\n'])[..before.size] == before
+  prove rules.open_values(before + ['\n']).is_empty()
+}

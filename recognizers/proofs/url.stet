@@ -123,3 +123,9 @@ proof fn quiet_text(before: [u8], text: [u8]) {
     prove before + text[..at] + [byte] == before + text[..at + 1]
   }
 }
+
+// After a line feed, it's as if nothing had been read.
+pub proof fn Urls.forgets(self, before: [u8]) {
+  require @has_read(before + ['\n'])
+  claim @has_read([])
+}
