@@ -10,6 +10,12 @@ pub spec fn is_quiet(before: [u8], byte: u8) -> Bool {
     and Tally {}.after(before, byte) == Tally {}
 }
 
+// How many bytes are in doubt at the end of the text.
+pub spec fn last_doubt(before: [u8], text: [u8]) -> Int {
+  byte = text.last() else return 0
+  secrets.ruling(before + text[..text.size - 1], byte).doubt
+}
+
 // Whether no recognizer has to see any of the text's first `size` bytes.
 spec fn is_quiet_up_to(text: [u8], size: Int) -> Bool {
   every at in 0..min(size, text.size) {
