@@ -32,6 +32,52 @@ proof fn found_is_masked(text: [u8], limit: Size, start: Int, end: Int) {
   }
 }
 
+proof fn letters_end_name(text: [u8], count: Int) {
+  require 0 <= count <= text.size
+  require every at in text.size - count..text.size { text[at] is 'a'..='z' and text[at] != 'm' }
+  claim field_name.ends_with(field_name.name_letters(text), text[text.size - count..])
+
+  if count > 0 { letters_end_name(text[..text.size - 1], count - 1) }
+}
+
+proof fn value_takes_byte(text: [u8], at: Int, place: Place, next: Place) {
+  require 0 <= at < text.size, has_value_at(text[..at], place), place.after(text[at]) == next
+  claim has_value_at(text[..at + 1], next) and if place.is_secret(next) { is_found(text, at) }
+
+  field.value_goes_on(text[..at], text[at], place, next)
+  prove text[..at] + [text[at]] == text[..at + 1]
+  prove if place.is_secret(next) { is_found_by(text, at, at) }
+}
+
+proof fn gap_goes_on(text: [u8], separator: Int, end: Int) {
+  require has_field(text, separator, end)
+  claim has_value_at(text[..end], :in_gap)
+
+  if end > separator + 1 {
+    gap_goes_on(text, separator, end - 1)
+    value_takes_byte(text, end - 1, :in_gap, :in_gap)
+  } else {
+    field.value_opens(text[..separator], text[separator])
+    prove text[..separator] + [text[separator]] == text[..end]
+  }
+}
+
+proof fn found_in_value(text: [u8], start: Int, end: Int, first: Place, place: Place) {
+  require 0 <= start <= end <= text.size, has_value_at(text[..start], first)
+  require first.is_secret(place), place.is_secret(place)
+  require every at in start..end {
+    (if at == start { first } else { place }).after(text[at]) == place
+  }
+
+  decreases end - start
+  claim every at in start..end { is_found(text, at) }
+
+  if start < end {
+    value_takes_byte(text, start, first, place)
+    found_in_value(text, start + 1, end, place, place)
+  }
+}
+
 proof fn address_goes_on(text: [u8], user: Int, end: Int) {
   require 3 <= user <= end <= text.size, text[user - 3..user] == "://".bytes
   require every at in user..end { not url.ends_address(text[at]) and text[at] != '/' }

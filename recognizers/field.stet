@@ -4,8 +4,9 @@ part proofs/field
 
 import ../report { Report }
 import ../rules/field as rules
+import ../rules/field_name as names
 import ./field_name { Field, Name }
-import ./field_value { Value }
+import ./field_value { Place, Value }
 
 // Each open value takes time for every byte, so a hostile line could otherwise stall the stream.
 const max_open_values = 16

@@ -1,6 +1,8 @@
 // Follows the value of one sensitive field, from just after its "=" or ":" to where it ends.
 // Where it isn't clear that a value has ended, it goes on, though never past the end of its line.
 
+part proofs/field_value
+
 import ./colour { Code, code_after }
 import ./field_name { Field }
 
