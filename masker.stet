@@ -88,8 +88,6 @@ export fn Masker.feed(edit self, chunk: [u8]) -> List<u8> {
       spec progress = @progress()
       skipped = @recognizers.skip(chunk[at..])
       @hold.pass(chunk[at..at + skipped])
-      prove chunk[at..][..skipped] == chunk[at..at + skipped]
-      prove chunk[..at] + chunk[at..at + skipped] == chunk[..at + skipped]
       proof quiet_text_passes(progress, chunk[at..at + skipped])
       proof start.after_both(chunk[..at], chunk[at..at + skipped])
       at += skipped
@@ -98,11 +96,9 @@ export fn Masker.feed(edit self, chunk: [u8]) -> List<u8> {
     prove @progress() == start.after(chunk[..at])
     byte = chunk.get(at) else break
     @hold.push(byte, @recognizers.read(byte))
-    prove chunk[..at + 1][..at] == chunk[..at]
     at += 1
   }
 
-  prove chunk[..at] == chunk
   @hold.send()
 }
 

@@ -29,13 +29,11 @@ pub fn mask_in_chunks(text: [u8], sizes: [Size], limit: Size) -> (List<u8>, Coun
 
     chunk = text[at..].first_items(size)
     proof Progress.new(limit).after_both(text[..at], chunk)
-    prove text[..at] + chunk == text[..at + chunk.size]
     sent.append(masker.feed(chunk))
     at += chunk.size
   }
 
   proof Progress.new(limit).after_both(text[..at], text[at..])
-  prove text[..at] + text[at..] == text
   sent.append(masker.feed(text[at..]))
   sent.append(masker.finish())
   (sent, masker.status().counts)
@@ -69,7 +67,6 @@ pub proof fn masks_what_is_found(text: [u8], limit: Size, at: Int) {
   claim if text.size <= limit { marks.overflows == 0 }
 
   marks_so_far(text, limit, text.size, at)
-  prove text[..text.size] == text
   prove is_found(text, at)
     == ((any later in 0..text.size { is_found_by(text, at, later) })
       or is_found_by(text, at, text.size))
@@ -87,8 +84,6 @@ pub spec fn has_field(text: [u8], separator: Int, end: Int) -> Bool {
 pub proof fn password_is_a_field(text: [u8], separator: Int) {
   require 8 <= separator < text.size, text[separator - 8..=separator] == "password=".bytes
   claim has_field(text, separator, separator + 1)
-
-  prove every at in 0..=8 { text[separator - 8 + at] == "password=".bytes[at] }
 
   letters_end_name(text[..separator], 8)
 }
@@ -130,8 +125,6 @@ pub proof fn hides_card(text: [u8], limit: Size, start: Int, end: Int) {
   require card.is_card(text[..end], start)
   claim is_masked(text, limit, start, end)
 
-  prove every at in start..end { is_found_by(text, at, end) }
-
   found_is_masked(text, limit, start, end)
 }
 
@@ -160,7 +153,6 @@ pub proof fn hides_key(text: [u8], limit: Size, start: Int, body: Int, end: Int)
   claim is_masked(text, limit, start, end)
 
   key_begins(text, start, body)
-  prove every at in start..body { is_found_by(text, at, body - 1) }
   prove every at in body..end { is_found_by(text, at, at) } by {
     key_goes_on(text, body, at)
     prove text[body..at] + [text[at]] == text[body..at + 1]
@@ -180,5 +172,4 @@ pub proof fn key_ends(text: [u8], start: Int) {
   claim not key.last_stretch(text).is_key
 
   key_runs_out(text, start, text.size)
-  prove text[..text.size] == text
 }

@@ -16,7 +16,6 @@ proof fn quiet_text_passes(progress: Progress, text: [u8]) {
 
   if text.last() is some(byte) {
     spec front = text[..text.size - 1]
-    prove every at in 0..front.size { front[..at] == text[..at] }
     quiet_text_passes(progress, front)
     prove all.is_quiet(progress.text + front, byte)
     prove clean(text) == clean(front) + [Marked { byte, is_secret: false }]

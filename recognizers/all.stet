@@ -96,6 +96,8 @@ pub fn Recognizers.skip(edit self, text: [u8]) -> Size {
   @cards.skip(quiet, @text)
   proof quiet_for_all(@text, quiet)
   @text = proof_only(@text + quiet)
+
+  // Each recognizer's doubt is its ruling's on the last byte, and is still 0.
   proof if quiet.last() is some(byte) {
     spec earlier = old @text + quiet[..quiet.size - 1]
     prove earlier + [byte] == @text

@@ -123,7 +123,6 @@ fn Cards.add_digit(edit self, digit: Digit, before: ProofOnly<List<u8>>) {
     are_candidates(@candidates, text, 1, rules.counted_to(before)) and @knows_group(text)
   }
 
-  proof after_byte(before, u8(digit + '0'))
   if @group_size == 0 and not @is_fraction { @candidates.push(Candidate { first_digit: digit }) }
   @group_size += 1
   spec opened = @candidates
@@ -158,10 +157,6 @@ fn Cards.count_card(edit self, text: ProofOnly<List<u8>>) -> Size {
 
   size = @candidates.first_where(candidate => candidate.is_card())?.size else return 0
   prove if @has_read(text) { rules.is_card(text, text.size - size) }
-  prove if @has_read(text) {
-    every candidate in @candidates { not candidate.is_card() or candidate.size <= size }
-  }
-
   prove if @has_read(text) { size == rules.longest_card(text) }
 
   // Two cards in a row can have a third valid number across their join, which isn't another card.

@@ -69,7 +69,6 @@ pub fn Fields.skip(edit self, text: [u8], before: ProofOnly<List<u8>>) {
     no_value_opens(self, before, text, text.size)
   }
 
-  prove text[..text.size] == text
   @name.skip(text, before)
 }
 

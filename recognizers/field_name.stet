@@ -154,7 +154,6 @@ pub fn Name.skip(edit self, text: [u8], before: ProofOnly<List<u8>>) {
   for at in from..text.size {
     invariant if (old self).has_read(before) { @has_read(before + text[..at]) or at == start }
 
-    prove before + text[..at] + [text[at]] == before + text[..at + 1]
     _ = @read(text[at], proof_only(before + text[..at]))
   }
 }

@@ -79,7 +79,6 @@ pub fn Urls.read(edit self, byte: u8, before: ProofOnly<List<u8>>) -> Report {
       and @found == old @found + Int(rules.is_counted(before, byte))
   }
 
-  proof marker_after_byte(before, byte)
   proof if not rules.starts_address(before + [byte]) { address_after_byte(before, byte) }
   @marker = marker_after(@marker, byte)
   if @marker is :whole {

@@ -39,8 +39,5 @@ pub spec fn Progress.finished(self) -> Progress {
 pub proof fn Progress.after_both(self, first: [u8], second: [u8]) {
   claim @after(first).after(second) == @after(first + second)
 
-  if second.size > 0 {
-    @after_both(first, second[..second.size - 1])
-    prove (first + second)[..first.size + second.size - 1] == first + second[..second.size - 1]
-  }
+  if second.size > 0 { @after_both(first, second[..second.size - 1]) }
 }

@@ -35,8 +35,6 @@ proof fn quiet_for_each(text: [u8], size: Int) {
     and url.is_quiet(quiet)
     and card.is_quiet(quiet)
     and key.is_quiet(quiet)
-
-  prove every at in 0..size { quiet[..at] == text[..at] }
 }
 
 proof fn quiet_for_all(before: [u8], text: [u8]) {

@@ -90,13 +90,8 @@ proof fn describes_after_digit(
       and not rules.follows_point(before, before.size))
   claim candidate.describes(before + [u8(digit + '0')], before.size - candidate.size, counted_to)
 
-  after_byte(before, u8(digit + '0'))
   spec text = before + [u8(digit + '0')]
   spec start = before.size - candidate.size
-  prove text[start..] == before[start..] + [u8(digit + '0')]
-  prove rules.luhn_sum(text[start..], false) == rules.luhn_sum(before[start..], true) + digit
-  prove rules.luhn_sum(text[start..], true)
-    == rules.luhn_sum(before[start..], false) + 2 * digit / 10 + 2 * digit % 10
   prove rules.digit_count(text[start..]) == rules.digit_count(before[start..]) + 1
 }
 
@@ -127,7 +122,6 @@ proof fn after_digit(
   after_byte(before, u8(digit + '0'))
   prove is_oldest_first(opened)
   prove is_oldest_first(kept)
-  prove is_oldest_first(added)
   prove every i in 0..kept.size {
     added[i].describes(text, before.size - added[i].size, counted_to)
   } by {
@@ -169,11 +163,7 @@ proof fn no_earlier_start(before: [u8], text: [u8]) {
   require rules.doubt(before) == 0
   claim every start in 0..before.size { not rules.may_become_card(before + text, start) }
 
-  if text.last() is some(byte) {
-    no_earlier_start(before, text[..text.size - 1])
-    after_byte(before + text[..text.size - 1], byte)
-    prove before + text[..text.size - 1] + [byte] == before + text
-  }
+  if text.size > 0 { no_earlier_start(before, text[..text.size - 1]) }
 }
 
 proof fn quiet_prefix(before: [u8], text: [u8], size: Int) {
@@ -184,13 +174,6 @@ proof fn quiet_prefix(before: [u8], text: [u8], size: Int) {
   claim every start in 0..so_far.size { not rules.is_card(so_far, start) }
 
   no_earlier_start(before, text[..size])
-  spec start = so_far.size - rules.doubt(so_far)
-  if start < so_far.size {
-    prove ends_soon(text, start - before.size)
-    prove every end in start - before.size..size { may_be_in_card(text[end]) } by {
-      prove so_far[before.size + end] == text[end]
-    }
-  }
 }
 
 proof fn quiet_text(cards: Cards, before: [u8], text: [u8]) {
@@ -199,14 +182,12 @@ proof fn quiet_text(cards: Cards, before: [u8], text: [u8]) {
   claim finds_nothing(before, text)
 
   quiet_prefix(before, text, text.size)
-  prove text[..text.size] == text
   prove every at, byte in text {
     rules.ruling(before + text[..at], byte).is_quiet(min_digits)
       and not rules.is_counted(before + text[..at], byte)
   } by {
     quiet_prefix(before, text, at)
     quiet_prefix(before, text, at + 1)
-    prove before + text[..at] + [byte] == before + text[..at + 1]
   }
 }
 
@@ -221,6 +202,4 @@ pub spec fn is_settled(text: [u8]) -> Bool {
 pub proof fn Cards.forgets(self, before: [u8]) {
   require @has_read(before + ['\n'])
   claim @has_read([])
-
-  after_byte(before, '\n')
 }

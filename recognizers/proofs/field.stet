@@ -31,10 +31,6 @@ proof fn no_value_opens(fields: Fields, before: [u8], text: [u8], size: Int) {
   if size > 0 {
     no_value_opens(fields, before, text, size - 1)
     fields.name.finds_nothing(before, text, size - 1)
-    prove (before + text[..size])[..before.size + size - 1] == before + text[..size - 1]
-    prove rules.open_values(before + text[..size]).is_empty()
-  } else {
-    prove before + text[..0] == before
   }
 }
 
@@ -43,7 +39,6 @@ pub proof fn Fields.forgets(self, before: [u8]) {
   require @has_read(before + ['\n'])
   claim @has_read([])
 
-  prove (before + ['\n'])[..before.size] == before
   prove rules.open_values(before + ['\n']).is_empty()
 }
 
@@ -55,10 +50,6 @@ pub spec fn has_value_at(text: [u8], place: Place) -> Bool {
 pub proof fn value_opens(before: [u8], separator: u8) {
   require names.field_after(before, separator) is not none
   claim has_value_at(before + [separator], :in_gap)
-
-  prove (before + [separator])[..before.size] == before
-  prove rules.open_values(before + [separator]).last() is some(reader)
-    and reader.value.is_at(:in_gap)
 }
 
 pub proof fn value_goes_on(before: [u8], byte: u8, place: Place, next: Place) {

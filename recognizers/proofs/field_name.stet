@@ -24,15 +24,6 @@ spec fn are_last_letters(kept: [u8], letters: [u8]) -> Bool {
     and min(letters.size, letters_kept) <= kept.size <= 2 * letters_kept
 }
 
-// What only starts like a colour code has no letters.
-proof fn open_code_is_no_name(text: [u8]) {
-  require text.last() == colour.escape or rules.ends_in_open_code(text)
-  claim not rules.ends_in_gap(text) and rules.name_letters(text) == []
-  claim rules.before_name(text).last() is not some('?' | '&')
-
-  if text.last() is some('0'..='9') { open_code_is_no_name(text[..text.size - 1]) }
-}
-
 // How one more byte changes what the rules say of the text.
 proof fn after_byte(before: [u8], byte: u8) {
   spec text = before + [byte]
@@ -64,12 +55,6 @@ proof fn after_byte(before: [u8], byte: u8) {
 
   claim if code_in(before) is not :outside {
     earlier == [] and rules.syntax_of(before) is :plain and not rules.ends_in_gap(before)
-  }
-
-  prove text[..before.size] == before
-  if code_in(before) is not :outside { open_code_is_no_name(before) }
-  if rules.ends_in_code(text) {
-    prove every at in rules.before_open_code(before).size..text.size { text[at] is not '"' | '\'' }
   }
 }
 
@@ -128,10 +113,7 @@ proof fn letters_of_both(front: [u8], back: [u8]) {
   require is_all_name(back)
   claim last_letters(front + back) == last_letters(front) + last_letters(back)
 
-  if back.size > 0 {
-    letters_of_both(front, back[..back.size - 1])
-    prove (front + back)[..front.size + back.size - 1] == front + back[..back.size - 1]
-  }
+  if back.size > 0 { letters_of_both(front, back[..back.size - 1]) }
 }
 
 // What the byte at `at` adds to the letters after it.
@@ -147,8 +129,6 @@ proof fn letters_from(text: [u8], at: Int) {
 
   letters_of_both([byte], text[at + 1..])
   letters_of_both(text[..at + 1], text[at + 1..])
-  prove [byte] + text[at + 1..] == text[at..] and text[..at + 1] + text[at + 1..] == text
-  prove text[..at + 1][..at] == text[..at]
 }
 
 proof fn sensitive_tails_are_known(letters: [u8]) {
@@ -169,12 +149,8 @@ proof fn harmless_name(name: [u8], text: [u8]) {
   require agrees(name, text), is_harmless(text)
   claim not rules.is_sensitive(name)
 
-  if rules.is_sensitive(name) {
-    sensitive_tails_are_known(name)
-    prove every place in 1..=3 {
-      five_bits(name, place) == five_bits(last_letters(text), place)
-    }
-  }
+  // If the table of tails ever misses one of the rules' names, this is what fails.
+  if rules.is_sensitive(name) { sensitive_tails_are_known(name) }
 }
 
 // A colour code only comes after a name that isn't sensitive, and the text shows any other name.
@@ -204,15 +180,11 @@ proof fn quiet_prefix(before: [u8], text: [u8], size: Int) {
     spec earlier_name = rules.name_letters(rules.before_gap(earlier))
     quiet_prefix(before, text, size - 1)
     after_byte(earlier, byte)
-    prove so_far == earlier + [byte] and so_far[..so_far.size - 1] == earlier
-    prove text[..size] == text[..size - 1] + [byte]
     if byte == colour.escape and agrees(earlier_name, text[..size - 1]) {
       harmless_name(earlier_name, text[..size - 1])
     }
 
     agrees_after_byte(earlier_name, text[..size - 1], byte)
-  } else {
-    prove so_far == before
   }
 }
 
@@ -222,8 +194,6 @@ proof fn agrees_after_byte(name: [u8], text: [u8], byte: u8) {
   claim if agrees(name, text) and (byte.is_letter() or filler.has(byte)) {
     agrees(name + added, text + [byte])
   }
-
-  prove (text + [byte])[..text.size] == text
 }
 
 pub proof fn Name.finds_nothing(self, before: [u8], text: [u8], at: Int) {

@@ -59,8 +59,10 @@ proof fn body_after_byte(keys: Keys, before: [u8], byte: u8) {
   claim end.has_read(body, "END ") and (end is :whole) == rules.ends_with_marker(body, "END ")
 
   marker_after_byte(keys.begin, before, byte, "BEGIN ")
-  marker_after_byte(keys.end, before, byte, "END ")
   whole_marker(begin, body, "BEGIN ")
+
+  // The END marker is followed in the same way.
+  marker_after_byte(keys.end, before, byte, "END ")
   whole_marker(end, body, "END ")
 }
 
@@ -83,8 +85,6 @@ pub proof fn Keys.skips(self, before: [u8], text: [u8]) {
   require @has_read(before), @is_at_rest(), is_quiet(text)
   claim @has_read(before + text) and finds_nothing(before, text)
 
-  quiet_prefix(self, before, text, text.size)
-  prove text[..text.size] == text
   prove every at, byte in text {
     rules.ruling(before + text[..at], byte).is_quiet(1)
       and not rules.begins_key(before + text[..at], byte)
@@ -114,6 +114,5 @@ proof fn quiet_prefix(keys: Keys, before: [u8], text: [u8], size: Int) {
       rules.last_stretch(earlier).text,
       text[size - 1],
     )
-    prove before + text[..size] == earlier + [text[size - 1]]
   }
 }

@@ -34,23 +34,12 @@ proof fn label_after_byte(part: [u8], from: Int, size: Int, byte: u8) {
     from,
     if label_end.get(size) == byte { size + 1 } else { Int(byte == 'P') },
   )
-
-  prove every other in 1..=label_end.size {
-    rules.label_ends_with(part + [byte], from, part.size + 1, label_end.bytes[..other])
-      == (byte == label_end[other - 1]
-        and rules.label_ends_with(part, from, part.size, label_end.bytes[..other - 1]))
-  }
 }
 
 // A marker's start stays one if its last byte is taken away.
 proof fn start_less_a_byte(part: [u8], byte: u8, keyword: [u8]) {
   require rules.starts_marker(part + [byte], keyword)
   claim rules.starts_marker(part, keyword)
-
-  spec from = 5 + keyword.size
-  prove every count in 2..=5 {
-    if rules.closes(part + [byte], from, count) { rules.closes(part, from, count - 1) }
-  }
 }
 
 // One marker can only start inside another at its dashes.
@@ -58,11 +47,6 @@ proof fn inner_start(part: [u8], start: Int, keyword: [u8]) {
   require is_keyword(keyword), 0 < start <= part.size
   require rules.starts_marker(part, keyword), rules.starts_marker(part[start..], keyword)
   claim part.size - start <= 5
-
-  if part.size - start > 5 {
-    prove part[start] == '-' and part[start + 4] == '-' and part[start + 5] != '-'
-    prove start + 4 >= 5 + keyword.size
-  }
 }
 
 // The text's marker either grows by the byte, or starts again from the last dashes.
@@ -80,12 +64,9 @@ proof fn size_after_byte(text: [u8], byte: u8, keyword: [u8]) {
   claim next <= size + 1
 
   spec start = text.size + 1 - next
-  prove (text + [byte])[text.size - size..] == text[text.size - size..] + [byte]
   if next > 0 {
-    prove (text + [byte])[start..] == text[start..] + [byte]
     start_less_a_byte(text[start..], byte, keyword)
     if next <= size {
-      prove text[text.size - size..][size + 1 - next..] == text[start..]
       inner_start(text[text.size - size..], size + 1 - next, keyword)
     }
   }
@@ -111,37 +92,12 @@ proof fn marker_goes_on(marker: Marker, part: [u8], byte: u8, keyword: Str) {
   claim rules.starts_marker(part + [byte], keyword.bytes)
 
   spec from = 5 + keyword.size
-  prove rules.opens(part + [byte], keyword.bytes)
-  if marker is :label(size) {
-    label_after_byte(part, from, size, byte)
-    if byte == '-' {
-      prove label_end.bytes[..11] == "PRIVATE KEY".bytes
-        and label_end.bytes[..17] == "PRIVATE KEY BLOCK".bytes
-      prove rules.closes(part + [byte], from, 1)
-    }
-  }
-
-  if marker is :closing_dashes(count) { prove rules.closes(part + [byte], from, count + 1) }
+  if marker is :label(size) { label_after_byte(part, from, size, byte) }
 }
 
 proof fn marker_breaks_off(marker: Marker, part: [u8], byte: u8, keyword: [u8]) {
   require is_keyword(keyword), marker.describes(part, keyword), not marker.takes(byte, keyword)
   claim not rules.starts_marker(part + [byte], keyword)
-
-  spec from = 5 + keyword.size
-  prove label_end.bytes[..11] == "PRIVATE KEY".bytes
-    and label_end.bytes[..17] == "PRIVATE KEY BLOCK".bytes
-  prove (part + [byte])[part.size] == byte
-  if marker is :label(_) {
-    prove not rules.closes(part + [byte], from, 1)
-    prove part[part.size - 1] != '-'
-  }
-
-  if marker is :whole {
-    prove part[part.size - 6] != '-' and part[part.size - 5] == '-'
-  }
-
-  if marker is :closing_dashes(_) { prove part[part.size - 1] == '-' }
 }
 
 proof fn marker_after_byte(marker: Marker, text: [u8], byte: u8, keyword: Str) {
@@ -155,7 +111,6 @@ proof fn marker_after_byte(marker: Marker, text: [u8], byte: u8, keyword: Str) {
   size_after_byte(text, byte, keyword.bytes)
   if marker.takes(byte, keyword.bytes) {
     marker_goes_on(marker, part, byte, keyword)
-    prove longer[longer.size - next..] == part + [byte]
   } else {
     marker_breaks_off(marker, part, byte, keyword.bytes)
     marker_starts_again(marker, text, size, byte, next, keyword)
@@ -179,15 +134,7 @@ proof fn marker_starts_again(
 
   claim marker.after(byte, keyword).describes(longer[longer.size - next..], keyword.bytes)
 
-  spec part = text[text.size - size..]
-  prove rules.opens(longer[longer.size - next..], keyword.bytes)
-  prove every at in 0..min(next - 1, 5) { part[size + 1 - next + at] == '-' }
-  if next > 0 {
-    prove byte == if next == 6 { keyword[0] } else { '-' }
-  }
-
   if marker is :whole | :opening_dashes(5) {
-    prove every at in text.size - 5..text.size { text[at] == '-' }
     if byte == '-' {
       prove rules.starts_marker(longer[longer.size - 5..], keyword.bytes)
     }
@@ -195,18 +142,6 @@ proof fn marker_starts_again(
     if byte == keyword[0] {
       prove rules.starts_marker(longer[longer.size - 6..], keyword.bytes)
     }
-  } else {
-    if byte == '-' {
-      prove rules.starts_marker(longer[longer.size - 1..], keyword.bytes)
-      prove part[size - 1] != '-'
-    }
-
-    if marker is :closing_dashes(count) { prove part[size - count - 1] != '-' }
-    if next == 6 {
-      prove part[size - 1] == '-' and every at in size - 5..size { part[at] == '-' }
-    }
-
-    prove next == Int(byte == '-')
   }
 }
 
@@ -216,20 +151,10 @@ proof fn whole_marker(marker: Marker, text: [u8], keyword: [u8]) {
 
   spec size = rules.marker_size(text, keyword)
   spec part = text[text.size - size..]
-  if marker is :whole {
-    prove rules.is_marker(part, keyword)
-  } else {
+  if marker is :whole {} else {
     prove not rules.is_marker(part, keyword) by {
       if rules.is_marker(part, keyword) { prove part[size - 1] == '-' and part[size - 5] == '-' }
       if marker is :closing_dashes(count) { prove part[size - count - 1] != '-' }
-    }
-
-    prove every start in 0..text.size { not rules.is_marker(text[start..], keyword) } by {
-      prove rules.starts_marker(text[start..], keyword)
-      if start > text.size - size {
-        prove part[start - (text.size - size)..] == text[start..]
-        inner_start(part, start - (text.size - size), keyword)
-      }
     }
   }
 }

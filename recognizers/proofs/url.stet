@@ -29,26 +29,9 @@ spec fn stage_after_user(rest: [u8]) -> Stage {
   if rest.size == 0 { :after_colon } else if rules.is_port(rest) { :port } else { :password }
 }
 
-proof fn marker_after_byte(before: [u8], byte: u8) {
-  claim marker_in(before + [byte]) == marker_after(marker_in(before), byte)
-
-  prove (before + [byte])[..before.size] == before
-}
-
 proof fn rest_after_byte(rest: [u8], byte: u8) {
   require not rules.ends_address(byte)
   claim stage_after_user(rest + [byte]) == stage_after(stage_after_user(rest), byte)
-
-  prove every at in 0..=rest.size { (rest + [byte])[..at] == rest[..at] }
-  prove rules.has_path(rest + [byte])
-    == (rules.has_path(rest)
-      or (byte is '/' | '?' | '#' and (rules.is_port(rest) or rest.has('@'))))
-  prove rules.is_port(rest + [byte])
-    == if rest.size == 0 {
-      byte.is_digit()
-    } else {
-      rules.is_port(rest) and byte is '0'..='9' | '\\'
-    }
 }
 
 proof fn address_after_byte(before: [u8], byte: u8) {
@@ -65,12 +48,8 @@ proof fn address_after_byte(before: [u8], byte: u8) {
       and longer == if rules.after_user(before) is some(rest) { rest + [byte] } else { [] }
   }
 
-  prove (before + [byte])[..before.size] == before
   if rules.last_address(before) is some(address) and not rules.ends_address(byte) {
-    prove rules.last_address(before + [byte]) == address + [byte]
     if address.find_where(each => rules.ends_user(each)) is some(colon) {
-      prove (address + [byte]).find_where(each => rules.ends_user(each)) == colon
-      prove (address + [byte])[colon + 1..] == address[colon + 1..] + [byte]
       rest_after_byte(address[colon + 1..], byte)
     }
   }
@@ -98,13 +77,7 @@ proof fn quiet_prefix(before: [u8], text: [u8], size: Int) {
   require is_outside(before, :nothing), is_quiet(text), 0 <= size <= text.size
   claim is_outside(before + text[..size], if text.get(size - 1) == ':' { :colon } else { :nothing })
 
-  if size > 0 {
-    spec earlier = before + text[..size - 1]
-    quiet_prefix(before, text, size - 1)
-    marker_after_byte(earlier, text[size - 1])
-    address_after_byte(earlier, text[size - 1])
-    prove before + text[..size] == earlier + [text[size - 1]]
-  }
+  if size > 0 { quiet_prefix(before, text, size - 1) }
 }
 
 proof fn quiet_text(before: [u8], text: [u8]) {
@@ -113,14 +86,11 @@ proof fn quiet_text(before: [u8], text: [u8]) {
   claim finds_nothing(before, text)
 
   quiet_prefix(before, text, text.size)
-  prove text[..text.size] == text
   prove every at, byte in text {
     rules.ruling(before + text[..at], byte).is_quiet(0)
       and not rules.is_counted(before + text[..at], byte)
   } by {
     quiet_prefix(before, text, at)
-    quiet_prefix(before, text, at + 1)
-    prove before + text[..at] + [byte] == before + text[..at + 1]
   }
 }
 
