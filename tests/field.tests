@@ -97,6 +97,7 @@ test "a string inside a bare value is part of it" {
 test "a value in brackets is masked whole" {
   expect masked(`{"secret": {"a": ["b} c", 1]}, "n": 1}`) == `{"secret": █, "n": 1}`
   expect masked("map[Authorization:[Bearer abc] Host:[a]]") == "map[Authorization:█ Host:[a]]"
+  expect masked("password=['a] b'] ok") == "password=█ ok"
   expect masked("password=[a]b ok") == "password=█ ok"
   expect masked("password=[a b\nok") == "password=█\nok"
 }
@@ -124,6 +125,12 @@ test "a value isn't held, so it may be longer than the limit" {
   expect released("password=h") == "password=█"
   expect masked("password=hunter ok", 0) == "password=█ ok"
   expect counted("secret=a://b:cdefgh ok", 0) == Counts { tokens: 1 }
+}
+
+test "a backslash in a string is held only if it could be part of the closing quote" {
+  expect released(`password="\`) == `password="█`
+  expect released(`password=\"\`) == `password=\"`
+  expect released(`password=\"\\`) == `password=\"█`
 }
 
 test "a line with too many values inside each other is masked to its end" {
