@@ -12,3 +12,22 @@ cd ..
 printf 'paid by 4111 1111 1111 1111\n' | tmp/logmask > tmp/sent 2> tmp/counts
 test "$(cat tmp/sent)" = 'paid by [REDACTED]'
 grep -q '"cards":1' tmp/counts
+
+# Each kind comes a different number of times, so a count under the wrong name is noticed.
+lines() { yes -- "$2" | head -n "$1"; }
+{
+  lines 1 'pwd=a'
+  lines 2 'token=a'
+  lines 3 'db://ann:a@host'
+  lines 4 '4111111111111111'
+  lines 5 '-----BEGIN PRIVATE KEY----- a -----END PRIVATE KEY-----'
+  lines 6 'db://ann:longer-than-the-limit-of-thirty-bytes'
+} | tmp/logmask -hold 30 > tmp/sent 2> tmp/counts
+test "$(cat tmp/counts)" = \
+  '{"passwords":1,"tokens":2,"url_passwords":3,"cards":4,"private_keys":5,"overflows":6}'
+test "$(tail -n 1 tmp/sent)" = 'db://ann:[REDACTED]'
+
+# A folder can't be read as input.
+status=0
+tmp/logmask < tmp > tmp/sent 2> tmp/counts || status=$?
+test "$status" = 1
