@@ -33,6 +33,8 @@ func TestHostileLines(t *testing.T) {
 		{"digits", 4096, fill("4"), fill("4"), Counts{}},
 		{"cards", 4096, fill("4242-4242-4242-4242 "), "[REDACTED] ", Counts{Cards: size / 20}},
 		{"dashes", 4096, fill("-"), fill("-"), Counts{}},
+		{"dashes apart", 4096, fill("- ") + "1--", fill("- ") + "1--", Counts{}},
+		{"short numbers before dashes", 4096, fill("1234--a"), fill("1234--a"), Counts{}},
 		{"endless key", 4096, begin + fill(strings.Repeat("Ab", 32)+"\n"), "[REDACTED]", Counts{PrivateKeys: 1}},
 		{"endless key line", 4096, begin + fill("Ab"), "[REDACTED]", Counts{PrivateKeys: 1}},
 		{"stray marker", 4096, begin + fill("a\n"), "[REDACTED]\n" + fill("a\n")[2*50:], Counts{PrivateKeys: 1}},
