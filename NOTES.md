@@ -2,6 +2,7 @@
 
 ## Open questions
 - **Should a value go on past a `Bearer` that has a colour of its own, or that touches a `=>`?** Today the token gets out of `token=␛[1mBearer␛[0m abc` (␛ is the escape byte), since a code inside a value is part of it, and so no blank follows the word. It also gets out of `token=Bearer ␛[1m abc`, where the code is taken for the token, and of `token=>Bearer abc`, whose value starts with `>`.
+- **Should a BEGIN marker count if it shares dashes with the END marker before it?** Today the END marker takes all five, so the second key gets out of `-----END PRIVATE KEY-----BEGIN PRIVATE KEY-----`. That takes an END marker that's cut short, with the next key straight after it on the same line.
 
 ## What must always hold
 1. No part of a recognized secret is released. That includes a key of any length whose lines are key text.

@@ -43,17 +43,29 @@ In your own shipper, make one `Masker` from [go/masker](go/masker/masker.go) for
 On one core it masks about 150 MB of ordinary log lines a second, in 64 KiB chunks.
 
 ## What's proved
-Four recognizers report which bytes are secret and which are in doubt. For any input, chunks and limit:
-- The text that's returned is exactly the stream so far, less what's held, with one mask for each run of marked bytes and every other byte unchanged. It doesn't depend on what the marked bytes were. After `Finish`, it's the whole stream.
-- A report never comes too late. A recognizer only calls an earlier byte secret if it has doubted it all along, and while a byte is in doubt it can only go out as a mask.
-- The hold marks every byte that a report calls secret, and no mark is ever removed. The only other bytes that it marks are doubtful ones, once they've outgrown the limit.
-- Between calls, no more than the limit is held, and nothing is held after a line break.
+[rules/](rules) says which bytes are secret, which are in doubt and what's counted, in terms of the text alone. The library is proved to follow it, and [proved.stet](proved.stet) has what that means for a whole stream. For any input, chunks and limit:
+- **Cuts make no difference** to the text or the counts, and nor does the skipping that makes it fast.
+- **All that the rules find is masked,** with one mask for each run of such bytes. Every other byte passes unchanged and in order, unless it's doubtful text that outgrew the limit, which is counted as an overflow. The text doesn't depend on what the masked bytes were, and nothing that has been sent turns out later to be secret.
+- **Cards, passwords in web addresses, private keys and sensitive field names are found exactly as NOTES.md says.** That includes fractions, where a key ends, and colour codes between a name and its `=` or `:`.
+- **The counts are the rules' counts.** A field's value counts once, under its name's kind, if any of it is found to be secret.
+- **Only doubtful text is held,** from its first byte that isn't masked anyway. Between calls that's no more than the limit, and nothing after a line feed.
 - `Feed` always ends, and no index or sum can panic, short of a counter passing 2^56.
 
+As a check on the rules themselves, it's also proved that these never get out, whatever text is around them:
+- A card that has no digit after it.
+- The password in `://user:password@`. Neither part may have whitespace, a control byte or any of `"<>/?#`, and the user name may not have `:` or `[`.
+- A key of any length, from its BEGIN marker to its END marker, if it never has 50 lines in a row with no sign of a key, and no other key is open when it begins. And no key is still open after 51 line feeds with no such sign.
+- A sensitive field's quoted value, at least up to its next such quote, backslash or line break, if only blanks come between the `=` or `:` and the opening quote.
+- In the same way a bare value, at least up to its first blank, line break, quote, backslash or any of `&,}]`, unless it starts with `=`, `>`, `[`, `{` or the escape byte.
+
+### Where the proofs stop
+- **The rules leave it to [the code](recognizers/field_value.stet) to say where a field's value starts and ends,** and which of its bytes are in doubt. So a slip there would be in the rules too. Only the two plain forms above are proved, and that no value goes past a line feed. The proofs suppose that this code returns, as it does short of that counter.
+- That rules/ says what NOTES.md does is for a reader to judge. The tests' model was written apart from it, and agrees with the library.
+- They cover the Stet library, and none of the Go.
+
 ## What's only tested
-- That the recognizers find the right bytes, which includes where a key ends, colour codes, `Bearer` and fractions.
-- That their reports are merged and passed to the hold intact, and that no secret is in the text that's skipped for speed.
-- That the cuts between chunks make no difference, that the counts are right, and that doubt ends as early as NOTES.md says.
-- The Go package and the command, including use from several goroutines and hostile lines of 8 MiB.
+- The rest of the rules for a field's value: where it ends, escapes, brackets, headers, `=>`, `Bearer`, colour codes after the `=` or `:`, and that its doubt ends as early as it can.
+- That ordinary text is skipped, and that a byte's work doesn't grow with its line, on hostile lines of 8 MiB.
+- The Go package and the command, including use from several goroutines.
 
 The tests compare generated streams, cut at random, with a [plain model](tests/model.tests) that sees the whole text. They also plant secrets after random text and look for any part of them in the output, and check that the log comes back after any text and that printed fractions pass.
