@@ -34,6 +34,15 @@ proof fn letters_end_name(text: [u8], count: Int) {
   if count > 0 { letters_end_name(text[..text.size - 1], count - 1) }
 }
 
+proof fn name_stays(front: [u8], name: [u8]) {
+  require every byte in name { byte.is_letter() }, not field_name.ends_in_open_code(front)
+  claim field_name.name_letters(front + name)
+    == field_name.name_letters(front) + field_name.name_letters(name)
+  claim name.size == 0 or (field_name.ends_in_name(front + name) and field_name.ends_in_name(name))
+
+  if name.size > 0 { name_stays(front, name[..name.size - 1]) }
+}
+
 proof fn value_takes_byte(text: [u8], at: Int, place: Place, next: Place) {
   require 0 <= at < text.size, has_value_at(text[..at], place), place.after(text[at]) == next
   claim has_value_at(text[..at + 1], next) and if place.is_secret(next) { is_found(text, at) }
