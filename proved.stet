@@ -98,6 +98,7 @@ pub proof fn earlier_words_hide_no_name(front: [u8], name: [u8], separator: u8) 
   claim field_after(front + name, separator) is not none
 
   name_stays(front, name)
+  word_stays(front, name)
 }
 
 // A bare value is masked at least up to its first blank, quote, backslash, "&", ",", "}" or "]".

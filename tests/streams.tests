@@ -101,6 +101,7 @@ const vocabularies: List<List<Text>> = [
     "m",
   ],
   ["token=", "&secret=", "pwd=", "Bearer", "Bearer ", "bASIC ", "B", "ea", "sic", " ", "\t", "a"],
+  ["by", "BY", "Com", "pass=", "Pass=", "PASS=", "pass", "_", ".", "2", "a", "A", " ", "="],
 ]
 
 fn any_stream(edit rng: random.Rng) -> List<u8> {
