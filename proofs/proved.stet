@@ -105,10 +105,8 @@ proof fn found_in_address(text: [u8], user: Int, start: Int, end: Int, at: Int) 
   require 3 <= user < start <= at < end < text.size
   require text[user - 3..user] == "://".bytes, text[start - 1] == ':', text[end] == '@'
   require every i in user..start - 1 { not url.ends_user(text[i]) }
-  require every i in user..end {
-    not url.ends_address(text[i]) and text[i] is not '/' | '?' | '#'
-  }
-
+  require every i in user..end { not url.ends_address(text[i]) and text[i] != '/' }
+  require every i in start..end { text[i] is not '?' | '#' or not url.is_port(text[start..i]) }
   claim is_found(text, at)
 
   spec next = at + 1 + (text[at + 1..end].find_where(byte => byte == '@') else end - at - 1)

@@ -214,8 +214,11 @@ test "no part of a planted secret gets out, whatever came before it" (seed: Int)
     ]) else panic("there are forms")
 
     var secret = "Z"
-    for _ in 0..rng.below(30) { secret.push("ZQ!#$%&()*+,-./:;=?[]^_\{|}~"[rng.below(27)]) }
+    for _ in 0..rng.below(30) { secret.push("ZQ!#$%&()*+,-./:;=?@[]^_\{|}~"[rng.below(28)]) }
     if secret.contains("://") { continue }  // That would start another address.
+
+    // A "/" after an "@" would start an address's path.
+    if form.contains("://") and secret.cut('@').1?.has('/') == true { continue }
 
     before = any_stream(edit rng).filter(byte => byte is not 'Z' | 'Q')
     text = concat([before, form.replace("§", secret + "Q")])
