@@ -34,10 +34,12 @@ pub spec fn after_user(text: [u8]) -> [u8]? {
 
 pub spec fn ends_user(byte: u8) -> Bool { byte is ':' | '/' | '?' | '#' | '[' }
 
-// A path only starts after a port or a host. Anywhere else, its first byte may be in a password.
+// A path only starts after a port, or at a "/" after a host. Anywhere else, its first byte may be
+// in a password.
 pub spec fn has_path(rest: [u8]) -> Bool {
   any at in 0..rest.size {
-    rest[at] is '/' | '?' | '#' and (is_port(rest[..at]) or rest[..at].has('@'))
+    (rest[at] is '/' | '?' | '#' and is_port(rest[..at]))
+      or (rest[at] == '/' and rest[..at].has('@'))
   }
 }
 
