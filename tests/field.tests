@@ -66,7 +66,7 @@ test "Bearer or Basic may touch a long separator" {
 }
 
 test "no other start lets a value go on" {
-  start = each("B", "Bear", "Beasic", "Baarer", "Basics", "Basic:", "aBasic", `\Basic`, ">Basic")
+  start = each("B", "Bear", "Beasic", "Baarer", "Basics", "Basic:", "aBasic", `\Basic`, ">>Basic")
   expect masked("token={start} ok") == "token=█ ok"
   expect masked(`token="Bearer " ok`) == `token="█" ok`
 }

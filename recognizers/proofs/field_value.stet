@@ -23,7 +23,7 @@ pub spec fn is_in_word(byte: u8) -> Bool {
 }
 
 pub spec fn Value.is_at(self, place: Place) -> Bool {
-  @code is :outside
+  (@code is :outside or (place is :in_word and @is_after_scheme()))
     and @backslashes == 0
     and @open_brackets == 0
     and (@stage is :rest_of_line or match place {
