@@ -266,11 +266,11 @@ fn value(line: [u8], rules: Rules) -> (Int, Int) {
 
   start = if first == blanks { 0 } else { first }
   if is_one_of(line, opening, "[\{") {
-    (start, bare_end(line, brackets_end(line, opening), rules.stops + " \t"))
+    (start, bare_end(line, first, brackets_end(line, opening), rules.stops + " \t"))
   } else if rules.may_have_scheme and scheme_end(line, first) is some(token) {
-    (start, bare_end(line, token, rules.stops + " \t"))
+    (start, bare_end(line, first, token, rules.stops + " \t"))
   } else {
-    (start, bare_end(line, first, rules.stops + if rules.is_header { "" } else { " \t" }))
+    (start, bare_end(line, first, first, rules.stops + if rules.is_header { "" } else { " \t" }))
   }
 }
 
@@ -325,12 +325,21 @@ fn brackets_end(line: [u8], opening: Int) -> Int {
   at
 }
 
-fn bare_end(line: [u8], start: Int, stops: Str) -> Int {
-  var at = start
+// Whether a quote after this much of a bare value can only open a string.
+fn leads_to_string(so_far: [u8]) -> Bool {
+  plain = concat(["(", so_far.filter(byte => byte != '\\')])
+  ["(", "(b", "(u", "\{", "\{b", "\{u"].any(lead => plain.ends_with(lead))
+}
+
+fn bare_end(line: [u8], start: Int, from: Int, stops: Str) -> Int {
+  var at = from
   while at < line.size and not is_one_of(line, at, stops) {
     if is_quote(line[at]) {
       is_last = at + 1 == line.size or is_one_of(line, at + 1, " \t,}])")
-      if is_last { return at - backslashes_before(line, at) }
+      if is_last and not leads_to_string(line[start..at]) {
+        return at - backslashes_before(line, at)
+      }
+
       at = closing_quote(line, at, at) else return line.size
     }
 

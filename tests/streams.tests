@@ -102,6 +102,7 @@ const vocabularies: List<List<Text>> = [
   ],
   ["token=", "&secret=", "pwd=", "Bearer", "Bearer ", "bASIC ", "B", "ea", "sic", " ", "\t", "a"],
   ["by", "BY", "Com", "pass=", "Pass=", "PASS=", "pass", "_", ".", "2", "a", "A", " ", "="],
+  ["pwd=", "token=", "pwd=b", "b", "u", "(", ")", "\{", "'", "'", `"`, `\`, ",", " ", "a"],
 ]
 
 fn any_stream(edit rng: random.Rng) -> List<u8> {
