@@ -303,11 +303,14 @@ fn quoted_end(line: [u8], opening: Int) -> Int {
   var at = opening
   while closing_quote(line, opening, at) is some(quote) {
     next = line.get(quote + 1) else ' '
-    if not is_alphanumeric(next) and not (next == line[quote] and escapes == 0) {
+    middle = run_end(line, quote + 1, byte => byte is '\\' | '"')
+    if is_alphanumeric(next) or (next == line[quote] and escapes == 0) {
+      at = quote + 1
+    } else if line[quote] == '\'' and escapes == 0 and is_one_of(line, middle, "'") {
+      at = run_end(line, middle + 1, byte => byte is '\\' | '"')
+    } else {
       return quote - escapes
     }
-
-    at = quote + 1
   }
 
   line.size
