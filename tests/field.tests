@@ -126,6 +126,14 @@ test "a value in brackets is masked whole" {
   expect masked("password=[a b\nok") == "password=█\nok"
 }
 
+test "a value in parentheses is masked whole" {
+  expect masked("credentials=('ann', 'hunter2') ok") == "credentials=█ ok"
+  expect masked(`{'secret': (1, ('a)', [2])), 'n': 1}`) == `{'secret': █, 'n': 1}`
+  expect masked("password=(null) ok") == "password=█ ok"
+  expect masked("password=[a) b] password=[a( b] ok") == "password=█ password=█ ok"
+  expect masked("Cookie: (a)=1; b=2\nok") == "Cookie: █\nok"
+}
+
 test "an empty value is no secret" {
   expect_unchanged(each("password=", "password: \nok", `"password":"",`, "?token=&a=1"))
 }
