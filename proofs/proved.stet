@@ -58,6 +58,7 @@ proof fn word_stays(front: [u8], name: [u8]) {
 
 proof fn value_takes_byte(text: [u8], at: Int, place: Place, next: Place) {
   require 0 <= at < text.size, has_value_at(text[..at], place), place.after(text[at]) == next
+  require place is not :in_word or at < 1 << 56
   claim has_value_at(text[..at + 1], next) and if place.is_secret(next) { is_found(text, at) }
 
   field.value_goes_on(text[..at], text[at], place, next)
@@ -79,6 +80,7 @@ proof fn gap_goes_on(text: [u8], separator: Int, end: Int) {
 proof fn found_in_value(text: [u8], start: Int, end: Int, first: Place, place: Place) {
   require 0 <= start <= end <= text.size, has_value_at(text[..start], first)
   require first.is_secret(place), place.is_secret(place)
+  require (first is not :in_word and place is not :in_word) or end <= 1 << 56
   require every at in start..end {
     (if at == start { first } else { place }).after(text[at]) == place
   }

@@ -265,12 +265,15 @@ fn value(line: [u8], rules: Rules) -> (Int, Int) {
   if is_one_of(line, opening, "\"'") { return (opening + 1, quoted_end(line, opening)) }
 
   start = if first == blanks { 0 } else { first }
+  stops = rules.stops + if rules.is_header { "" } else { " \t" }
   if is_one_of(line, opening, "[\{") {
     (start, bare_end(line, first, brackets_end(line, opening), rules.stops + " \t"))
+  } else if is_one_of(line, opening, "(") {
+    (start, bare_end(line, first, brackets_end(line, opening), stops))
   } else if rules.may_have_scheme and scheme_end(line, first) is some(token) {
     (start, bare_end(line, first, token, rules.stops + " \t"))
   } else {
-    (start, bare_end(line, first, first, rules.stops + if rules.is_header { "" } else { " \t" }))
+    (start, bare_end(line, first, first, stops))
   }
 }
 
@@ -317,10 +320,11 @@ fn quoted_end(line: [u8], opening: Int) -> Int {
 }
 
 fn brackets_end(line: [u8], opening: Int) -> Int {
+  (openers, closers) = if line[opening] == '(' { ("([\{", ")]}") } else { ("[\{", "]}") }
   var depth = 0, at = opening
   while at < line.size {
     if is_quote(line[at]) { at = closing_quote(line, at, at) else return line.size }
-    depth += Int(is_one_of(line, at, "[\{")) - Int(is_one_of(line, at, "]}"))
+    depth += Int(is_one_of(line, at, openers)) - Int(is_one_of(line, at, closers))
     at += 1
     if depth == 0 { break }
   }

@@ -44,7 +44,12 @@ pub proof fn Fields.forgets(self, before: [u8]) {
 
 // Whether some open value is at this place, at the end of the text.
 pub spec fn has_value_at(text: [u8], place: Place) -> Bool {
-  any reader in rules.open_values(text) { reader.value.is_at(place) }
+  any reader in rules.open_values(text) { reader.is_at(place, text.size) }
+}
+
+// Each open bracket took one of the bytes that have been read, so their count can't overflow.
+spec fn Reader.is_at(self, place: Place, bytes_read: Int) -> Bool {
+  @value.is_at(place) and @value.depth() <= bytes_read
 }
 
 pub proof fn value_opens(before: [u8], separator: u8) {
@@ -54,27 +59,29 @@ pub proof fn value_opens(before: [u8], separator: u8) {
 
 pub proof fn value_goes_on(before: [u8], byte: u8, place: Place, next: Place) {
   require has_value_at(before, place), place.after(byte) == next
+  require place is not :in_word or before.size < 1 << 56
   claim has_value_at(before + [byte], next)
   claim if place.is_secret(next) { rules.ruling(before, byte).is_secret }
 
   spec readers = rules.open_values(before)
   prove (before + [byte])[..before.size] == before
-  if readers.find_where(reader => reader.value.is_at(place)) is some(at) {
-    reader_goes_on(readers[at], byte, place, next)
+  if readers.find_where(reader => reader.is_at(place, before.size)) is some(at) {
+    reader_goes_on(readers[at], byte, place, next, before.size)
     if place.is_secret(next) { one_secret_is_enough(readers, byte, at) }
     spec moved = readers.map(reader => reader.after(byte))
     spec open = moved.filter(reader => not reader.value.is_over())
-    prove moved[at].value.is_at(next) and not moved[at].value.is_over()
-    prove any reader in open { reader.value.is_at(next) }
+    prove moved[at].is_at(next, before.size + 1) and not moved[at].value.is_over()
+    prove any reader in open { reader.is_at(next, before.size + 1) }
     if names.field_after(before, byte) is some(field) and open.size >= max_open_values {
-      prove rules.open_values(before + [byte])[0].value.is_at(next)
+      prove rules.open_values(before + [byte])[0].is_at(next, before.size + 1)
     }
   }
 }
 
-proof fn reader_goes_on(reader: Reader, byte: u8, place: Place, next: Place) {
-  require reader.value.is_at(place), place.after(byte) == next
-  claim reader.after(byte).value.is_at(next)
+proof fn reader_goes_on(reader: Reader, byte: u8, place: Place, next: Place, bytes_read: Int) {
+  require reader.is_at(place, bytes_read), place.after(byte) == next
+  require place is not :in_word or bytes_read < 1 << 56
+  claim reader.after(byte).is_at(next, bytes_read + 1)
   claim if place.is_secret(next) { reader.report_on(byte).is_secret }
 }
 
