@@ -1,7 +1,6 @@
 # Notes
 
 ## Open questions
-- **Should a BEGIN marker count if it shares dashes with the END marker before it?** Today the END marker takes all five, so the second key gets out of `-----END PRIVATE KEY-----BEGIN PRIVATE KEY-----`. That takes an END marker that's cut short, with the next key straight after it on the same line.
 
 ## What must always hold
 1. No part of a recognized secret is released. That includes a key of any length whose lines are key text.
@@ -51,5 +50,5 @@ Where text can be read two ways, these lean toward masking more.
 - A run of digits that comes straight after a digit and a `.` never starts a card, so the card in `v1.4111111111111111` passes. A later run may start one, and a card may be followed by a `.` and digits. Nothing else around it matters, so digits in a hex id are sometimes masked.
 
 **Private keys**
-- A marker is `-----BEGIN ` or `-----END `, then a label of capitals, digits and spaces that ends with `PRIVATE KEY` or `PRIVATE KEY BLOCK`, then `-----`. The two labels needn't match. Certificates and public keys pass.
+- A marker is `-----BEGIN ` or `-----END `, then a label of capitals, digits and spaces that ends with `PRIVATE KEY` or `PRIVATE KEY BLOCK`, then `-----`. The two labels needn't match, and a BEGIN marker may share dashes with the END marker before it. Certificates and public keys pass.
 - A key with no END marker ends as README.md says. Its last line is masked, with any carriage return, and that line's line feed passes. A BEGIN marker inside an open key isn't counted as another key.

@@ -120,7 +120,8 @@ proof fn found_in_address(text: [u8], user: Int, start: Int, end: Int, at: Int) 
 proof fn stretch_goes_on(text: [u8], start: Int, end: Int) {
   require 0 <= start <= end <= text.size
   require every at in start..=end { not key.last_stretch(text[..at]).is_key }
-  claim key.last_stretch(text[..end]).text.size >= end - start
+  claim key.last_stretch(text[..end]).text.size - key.last_stretch(text[..end]).shared
+    >= end - start
 
   if end > start { stretch_goes_on(text, start, end - 1) }
 }
@@ -142,10 +143,61 @@ proof fn key_begins(text: [u8], start: Int, body: Int) {
 proof fn key_goes_on(text: [u8], body: Int, end: Int) {
   require 0 <= body <= end <= text.size,
     key.last_stretch(text[..body]) == key.Stretch { is_key: true }
-  require every at in body..=end { not key.ends_key(text[body..at]) }
+  require every at in body..=end {
+    not key.ends_with_marker(text[body..at], "END ") and not key.ends_by_lines(text[body..at])
+  }
+
   claim key.last_stretch(text[..end]) == key.Stretch { text: text[body..end], is_key: true }
 
   if end > body { key_goes_on(text, body, end - 1) }
+}
+
+// Partway through a BEGIN marker, a key is open or all of the marker so far is in the stretch.
+proof fn marker_stays_in_stretch(text: [u8], start: Int, end: Int) {
+  require 0 <= start <= end <= text.size, key.is_marker(text[start..], "BEGIN ")
+
+  spec stretch = key.last_stretch(text[..end])
+  claim stretch.is_key or (stretch.text.size >= end - start and end < text.size)
+
+  if end > start {
+    spec earlier = key.last_stretch(text[..end - 1])
+    spec longer = earlier.text + [text[end - 1]]
+    marker_stays_in_stretch(text, start, end - 1)
+    open_key_has_lines_left(text[..end - 1])
+    prove text[..end][..end - 1] == text[..end - 1] and longer == text[end - longer.size..end]
+    prove text[start..][end - 1 - start] != '\n'
+    if not earlier.is_key and end == text.size {
+      prove longer[longer.size - (end - start)..] == text[start..]
+      prove key.ends_with_marker(longer, "BEGIN ")
+    }
+
+    if earlier.is_key and end > start + 5 {
+      prove every from in 0..longer.size { not key.is_marker(longer[from..], "END ") } by {
+        prove longer[from..] == text[end - longer.size + from..end]
+        no_end_in_marker(text, start, end - longer.size + from, end)
+      }
+    }
+  }
+}
+
+proof fn open_key_has_lines_left(text: [u8]) {
+  spec stretch = key.last_stretch(text)
+  claim not stretch.is_key or not key.ends_by_lines(stretch.text)
+}
+
+// An END marker can only take a BEGIN marker's first dashes.
+proof fn no_end_in_marker(text: [u8], start: Int, from: Int, end: Int) {
+  require 0 <= start, start + 5 < end <= text.size, 0 <= from <= end
+  require key.is_marker(text[start..], "BEGIN ")
+  claim not key.is_marker(text[from..end], "END ")
+
+  if key.is_marker(text[from..end], "END ") {
+    prove every at in start + 5..text.size - 5 { text[start..][at - start] != '-' }
+    prove every at in from + 5..end - 5 { text[from..end][at - from] != '-' }
+    prove every at in end - 5..end { text[from..end][at - from] == '-' }
+    prove text[start + 4] == '-' and text[start + 5] == 'B'
+    prove text[from + 4] == '-' and text[from + 5] == 'E'
+  }
 }
 
 // A sign of a key at the end of a stretch is also one at the end of the whole text.

@@ -121,8 +121,11 @@ fn private_keys(text: [u8]) -> List<Find> {
   var found = List<Find>(), at = 0
   while key_marker(text, at, "-----BEGIN ") is some((start, body)) {
     latest_end = unfinished_key_end(text, start)
-    at = key_marker(text[..latest_end], body, "-----END ")?.1 else latest_end
-    found.push(Find { kind: :private_key, start, end: at })
+    end = key_marker(text[..latest_end], body, "-----END ")?.1
+    found.push(Find { kind: :private_key, start, end: end else latest_end })
+
+    // The next key may share the END marker's last dashes.
+    at = end.map(after => after - 5) else latest_end
   }
 
   found

@@ -9,7 +9,8 @@ pub spec fn Keys.has_read(self, text: [u8]) -> Bool {
     } else {
       @begin.has_read(stretch.text, "BEGIN ")
         and @begin is not :whole
-        and @doubt == rules.marker_size(stretch.text, "BEGIN ")
+        and @doubt
+          == min(rules.marker_size(stretch.text, "BEGIN "), stretch.text.size - stretch.shared)
     }
 }
 
@@ -64,6 +65,19 @@ proof fn body_after_byte(keys: Keys, before: [u8], byte: u8) {
   // The END marker is followed in the same way.
   marker_after_byte(keys.end, before, byte, "END ")
   whole_marker(end, body, "END ")
+}
+
+proof fn end_leaves_dashes(body: [u8]) {
+  claim if rules.ends_with_marker(body, "END ") {
+    body.size >= dashes
+      and rules.marker_size(body[body.size - dashes..], "BEGIN ") == dashes
+      and Marker.opening_dashes(dashes).has_read(body[body.size - dashes..], "BEGIN ")
+  }
+
+  if rules.ends_with_marker(body, "END ") {
+    prove every at in body.size - dashes..body.size { body[at] == '-' }
+    prove rules.starts_marker(body[body.size - dashes..][0..], "BEGIN ")
+  }
 }
 
 // Whether every "-" in the text is seen not to start a marker.
