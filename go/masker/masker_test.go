@@ -95,6 +95,19 @@ func TestUseAfterClose(t *testing.T) {
 	}
 }
 
+func TestEveryMethodOfAMaskerThatNewDidNotMake(t *testing.T) {
+	var m Masker
+	text, feedErr := m.Feed([]byte("a"))
+	_, finishErr := m.Finish()
+	_, statusErr := m.Status()
+	m.Close()
+	for _, err := range []error{feedErr, finishErr, statusErr} {
+		if text != nil || !errors.Is(err, ErrClosed) {
+			t.Errorf("got %q and %v", text, err)
+		}
+	}
+}
+
 func TestGoroutines(t *testing.T) {
 	const goroutines, lines = 8, 500
 	shared := must(New(DefaultHoldLimit))
