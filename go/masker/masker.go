@@ -25,7 +25,7 @@ var _ string
 // DefaultHoldLimit is a holding limit that real passwords and host names don't reach.
 const DefaultHoldLimit = int(C.masker_default_hold_limit)
 
-// ErrClosed is what a Masker returns after Close.
+// ErrClosed is what a Masker returns after Close, or if New didn't make it.
 var ErrClosed = errors.New("masker: closed")
 
 // Counts says how many secrets of each kind have been masked. Finds that share a mask each count.
@@ -56,7 +56,7 @@ type Masker struct {
 	// The library keeps pointers into these, so they're in C's memory.
 	heap   *C.masker_Heap
 	handle *C.masker_Masker
-	// Set once the Masker is closed or a call has stopped. Nothing is released after that.
+	// Set once a call has stopped. Nothing is released after that.
 	err error
 }
 
@@ -129,7 +129,7 @@ func (m *Masker) Close() {
 	C.masker_free_heap(m.heap)
 	C.free(unsafe.Pointer(m.heap))
 	C.free(unsafe.Pointer(m.handle))
-	m.heap, m.handle, m.err = nil, nil, ErrClosed
+	m.heap, m.handle = nil, nil
 }
 
 // text makes a call that returns bytes, and moves them into Go's memory.
@@ -152,6 +152,9 @@ func (m *Masker) text(export func(*C.masker_U8List) C.masker_TryStatus) ([]byte,
 func (m *Masker) call(export func() C.masker_TryStatus) error {
 	m.mutex.Lock()
 	defer m.mutex.Unlock()
+	if m.heap == nil {
+		return ErrClosed
+	}
 	if m.err != nil {
 		return m.err
 	}
