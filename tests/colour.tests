@@ -64,6 +64,10 @@ test "what only starts like a code ends a name" {
   expect shown("a␛[pwd=b") == "a␛[pwd=█"
 }
 
+test "a code's m isn't part of the word after it" {
+  expect_unchanged(raw(each("␛[mbypass=1", "␛[1;36mcompass␛[0m=N")))
+}
+
 test "a code is held only while it could be the start of a value" {
   expect released(raw("pwd␛[1;")) == raw("pwd␛[1;")
   expect released(raw("pwd=␛[1;3")) == "pwd="
