@@ -17,10 +17,5 @@ proof fn quiet_text_passes(progress: Progress, text: [u8]) {
   if text.last() is some(byte) {
     spec front = text[..text.size - 1]
     quiet_text_passes(progress, front)
-    prove all.is_quiet(progress.text + front, byte)
-    prove clean(text) == clean(front) + [Marked { byte, is_secret: false }]
-    prove progress.tally.after(progress.text + front, byte) == progress.tally
-    prove marked_last(progress.marks.stream + clean(front), 0)
-      == progress.marks.stream + clean(front)
   }
 }

@@ -51,8 +51,6 @@ proof fn word_stays(front: [u8], name: [u8]) {
   claim field_name.word_size(front + name) == field_name.word_size(name)
   claim field_name.word_size(name) <= field_name.name_letters(name).size
 
-  name_stays(front, name)
-  name_stays(front, name[..name.size - 1])
   if name.size > 1 { word_stays(front, name[..name.size - 1]) }
 }
 
@@ -163,26 +161,13 @@ proof fn marker_stays_in_stretch(text: [u8], start: Int, end: Int) {
     spec earlier = key.last_stretch(text[..end - 1])
     spec longer = earlier.text + [text[end - 1]]
     marker_stays_in_stretch(text, start, end - 1)
-    open_key_has_lines_left(text[..end - 1])
-    prove text[..end][..end - 1] == text[..end - 1] and longer == text[end - longer.size..end]
-    prove text[start..][end - 1 - start] != '\n'
-    if not earlier.is_key and end == text.size {
-      prove longer[longer.size - (end - start)..] == text[start..]
-      prove key.ends_with_marker(longer, "BEGIN ")
-    }
 
     if earlier.is_key and end > start + 5 {
       prove every from in 0..longer.size { not key.is_marker(longer[from..], "END ") } by {
-        prove longer[from..] == text[end - longer.size + from..end]
         no_end_in_marker(text, start, end - longer.size + from, end)
       }
     }
   }
-}
-
-proof fn open_key_has_lines_left(text: [u8]) {
-  spec stretch = key.last_stretch(text)
-  claim not stretch.is_key or not key.ends_by_lines(stretch.text)
 }
 
 // An END marker can only take a BEGIN marker's first dashes.
@@ -190,14 +175,6 @@ proof fn no_end_in_marker(text: [u8], start: Int, from: Int, end: Int) {
   require 0 <= start, start + 5 < end <= text.size, 0 <= from <= end
   require key.is_marker(text[start..], "BEGIN ")
   claim not key.is_marker(text[from..end], "END ")
-
-  if key.is_marker(text[from..end], "END ") {
-    prove every at in start + 5..text.size - 5 { text[start..][at - start] != '-' }
-    prove every at in from + 5..end - 5 { text[from..end][at - from] != '-' }
-    prove every at in end - 5..end { text[from..end][at - from] == '-' }
-    prove text[start + 4] == '-' and text[start + 5] == 'B'
-    prove text[from + 4] == '-' and text[from + 5] == 'E'
-  }
 }
 
 // A sign of a key at the end of a stretch is also one at the end of the whole text.

@@ -89,10 +89,6 @@ proof fn describes_after_digit(
       and last_digits(before) == 0
       and not rules.follows_point(before, before.size))
   claim candidate.describes(before + [u8(digit + '0')], before.size - candidate.size, counted_to)
-
-  spec text = before + [u8(digit + '0')]
-  spec start = before.size - candidate.size
-  prove rules.digit_count(text[start..]) == rules.digit_count(before[start..]) + 1
 }
 
 proof fn after_digit(

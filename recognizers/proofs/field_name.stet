@@ -184,16 +184,6 @@ proof fn quiet_prefix(before: [u8], text: [u8], size: Int) {
     if byte == colour.escape and agrees(earlier_name, text[..size - 1]) {
       harmless_name(earlier_name, text[..size - 1])
     }
-
-    agrees_after_byte(earlier_name, text[..size - 1], byte)
-  }
-}
-
-proof fn agrees_after_byte(name: [u8], text: [u8], byte: u8) {
-  spec added = if byte.is_letter() { [byte.lower_ascii()] } else { [] }
-  claim agrees([], text + [byte]) and agrees(added, text + [byte])
-  claim if agrees(name, text) and (byte.is_letter() or filler.has(byte)) {
-    agrees(name + added, text + [byte])
   }
 }
 

@@ -73,11 +73,6 @@ proof fn end_leaves_dashes(body: [u8]) {
       and rules.marker_size(body[body.size - dashes..], "BEGIN ") == dashes
       and Marker.opening_dashes(dashes).has_read(body[body.size - dashes..], "BEGIN ")
   }
-
-  if rules.ends_with_marker(body, "END ") {
-    prove every at in body.size - dashes..body.size { body[at] == '-' }
-    prove rules.starts_marker(body[body.size - dashes..][0..], "BEGIN ")
-  }
 }
 
 // Whether every "-" in the text is seen not to start a marker.

@@ -27,15 +27,6 @@ spec fn matches_label_end(part: [u8], from: Int, size: Int) -> Bool {
 
 spec fn is_keyword(keyword: [u8]) -> Bool { keyword == "BEGIN ".bytes or keyword == "END ".bytes }
 
-proof fn label_after_byte(part: [u8], from: Int, size: Int, byte: u8) {
-  require 0 <= from <= part.size, size >= 0, matches_label_end(part, from, size)
-  claim matches_label_end(
-    part + [byte],
-    from,
-    if label_end.get(size) == byte { size + 1 } else { Int(byte == 'P') },
-  )
-}
-
 // A marker's start stays one if its last byte is taken away.
 proof fn start_less_a_byte(part: [u8], byte: u8, keyword: [u8]) {
   require rules.starts_marker(part + [byte], keyword)
@@ -90,9 +81,6 @@ proof fn marker_goes_on(marker: Marker, part: [u8], byte: u8, keyword: Str) {
     marker.takes(byte, keyword.bytes)
   claim marker.after(byte, keyword).describes(part + [byte], keyword.bytes)
   claim rules.starts_marker(part + [byte], keyword.bytes)
-
-  spec from = 5 + keyword.size
-  if marker is :label(size) { label_after_byte(part, from, size, byte) }
 }
 
 proof fn marker_breaks_off(marker: Marker, part: [u8], byte: u8, keyword: [u8]) {
@@ -154,7 +142,6 @@ proof fn whole_marker(marker: Marker, text: [u8], keyword: [u8]) {
   if marker is :whole {} else {
     prove not rules.is_marker(part, keyword) by {
       if rules.is_marker(part, keyword) { prove part[size - 1] == '-' and part[size - 5] == '-' }
-      if marker is :closing_dashes(count) { prove part[size - count - 1] != '-' }
     }
   }
 }
