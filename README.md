@@ -14,6 +14,8 @@ A library for a Go log shipper. It takes a log stream in chunks of any size, and
 
 Text is held back only while it could still turn out to be secret, as `4111 1111` could. [NOTES.md](NOTES.md) has the exact rules, and what they miss.
 
+**Masked JSON may no longer parse.** A bare value such as `null` gets a mask with no quotes, and `{"url":"/a?token=","n":1}` gives `{"url":"/a?token="[REDACTED]":1}`.
+
 ### Coloured logs
 A colour code is the escape byte (27, shown here as `␛`), `[`, any digits and `;`, and then `m`. Codes may stand between a field's name and its `=` or `:`, and between that and the value or its opening quote. They pass unchanged, and the field is read as if they weren't there, so `␛[36mpassword␛[0m=hunter2` gives `␛[36mpassword␛[0m=[REDACTED]`. Once a value has begun, a code is part of it.
 
