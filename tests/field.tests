@@ -13,6 +13,19 @@ test "a name isn't harmless because its words run together as bypass or compass"
   expect_unchanged(each("bypass=1", "CACHE_BYPASS=1", "cacheBypass=1", `{"Compass": "N"}`))
 }
 
+test "a name may go on after password_, or be one of several keys" {
+  text = "DB_PASSWORD_PROD=a password_reset_token=b api_keys=c ENCRYPTION_KEY=d signingKey=e\n"
+  expect masked(text)
+    == "DB_PASSWORD_PROD=█ password_reset_token=█ api_keys=█ ENCRYPTION_KEY=█ signingKey=█\n"
+  expect counted(text) == Counts { passwords: 1, tokens: 4 }
+  expect masked("password_new=a password_bypass=b") == "password_new=█ password_bypass=█"
+}
+
+test "other names that only mention a secret pass" {
+  expect_unchanged("password_reset.log:42 InvalidPasswordError: retry max_tokens=5 auth=ok\n")
+  expect_unchanged("pass_word_new=a password2_new=b password-new=c password_ new=d password[0]=e")
+}
+
 test "a long separator needs a space or a quote after it" {
   expect masked("password => abc") == "password => █"
   expect masked(`:password=>"abc"`) == `:password=>"█"`
