@@ -147,6 +147,35 @@ test "a value in parentheses is masked whole" {
   expect masked("Cookie: (a)=1; b=2\nok") == "Cookie: █\nok"
 }
 
+test "a bracket that opens partway through a value is followed to its match" {
+  text = """
+    C\{Password:[]byte\{0x68, 0x75}, Port:5}
+    credentials=Login(user=ann, key=abc) ok
+    pwd: Secret \{ inner: "a }" } ok
+
+    """
+  expect masked(text) == "C\{Password:█ Port:5}\ncredentials=█ ok\npwd: █ ok\n"
+  expect counted(text) == Counts { passwords: 2, tokens: 1 }
+}
+
+test "after such a bracket, a value goes on as it did before" {
+  text = "pwd=a(b user=ann\nCookie: a=[1]; sid=abc\npwd=abc\u{1b}[0m [main] ok\n"
+  expect masked(text) == "pwd=█\nCookie: █\npwd=█ [main] ok\n"
+  expect counted(text) == Counts { passwords: 2, tokens: 1 }
+  expect masked("/a?token=a[b&c]d&page=2") == "/a?token=█&page=2"
+  expect masked(`{"pwd":a[1, 2],"n":1}`) == `{"pwd":█,"n":1}`
+  expect masked("pwd=(a)[b) c] pwd=[a](b c) ok") == "pwd=█ pwd=█ ok"
+}
+
+test "only letters and digits take in a space, and only one that a brace follows" {
+  expect masked(`token=Bear {a b} {c}`) == `token=█ {c}`
+  expect masked(`pwd => V2 {a b} ok`) == "pwd => █ ok"
+  expect masked("pwd={each("a.b", "[a]", ">a", `a\`, `a"b"`)} \{c}") == `pwd=█ {c}`
+
+  rest = each(`  {b}`, "\t\{b}", " [b]", " (b)", " ", " \nok")
+  expect masked("pwd=a{rest}") == "pwd=█{rest}"
+}
+
 test "an empty value is no secret" {
   expect_unchanged(each("password=", "password: \nok", `"password":"",`, "?token=&a=1"))
 }
