@@ -173,9 +173,10 @@ fn ends_with_any(letters: [u8], names: Str) -> Bool {
 }
 
 // What a field's name and separator say about where its value ends.
-data Rules { stops: Text, is_header: Bool, may_have_scheme: Bool }
+data Rules { stops: Text, is_header: Bool, may_have_scheme: Bool, follows_later_brackets: Bool }
 
-fn field_values(text: [u8]) -> List<Find> {
+// Without `follows_later_brackets`, only a bracket at a value's start is followed.
+pub fn field_values(text: [u8], follows_later_brackets: Bool = true) -> List<Find> {
   var found = List<Find>()
   for at, separator in text {
     if separator is not '=' | ':' { continue }
@@ -195,7 +196,13 @@ fn field_values(text: [u8]) -> List<Find> {
     is_query = separator == '=' and not is_quoted and is_one_of(text, name_start - 1, "?&")
     stops = if is_query { "&" } else if separator == ':' and is_quoted { ",}]" } else { "" }
     line = text[..run_end(text, at, byte => byte is not '\n' | '\r')]
-    rules = Rules { stops, is_header, may_have_scheme: is_token and not is_header }
+    rules = Rules {
+      stops,
+      is_header,
+      may_have_scheme: is_token and not is_header,
+      follows_later_brackets,
+    }
+
     (start, end) = coloured_value(line, at + 1, rules)
     if end > start {
       found.push(Find { kind: if is_token { :token } else { :password }, start, end })
@@ -277,16 +284,22 @@ fn value(line: [u8], rules: Rules) -> (Int, Int) {
   if is_one_of(line, opening, "\"'") { return (opening + 1, quoted_end(line, opening)) }
 
   start = if first == blanks { 0 } else { first }
-  stops = rules.stops + if rules.is_header { "" } else { " \t" }
-  if is_one_of(line, opening, "[\{") {
-    (start, bare_end(line, first, brackets_end(line, opening), rules.stops + " \t"))
-  } else if is_one_of(line, opening, "(") {
-    (start, bare_end(line, first, brackets_end(line, opening), stops))
+  word_end = run_end(line, start, byte => is_alphanumeric(byte))
+  from = if is_one_of(line, opening, "[\{(") {
+    brackets_end(line, opening)
   } else if rules.may_have_scheme and scheme_end(line, first) is some(token) {
-    (start, bare_end(line, first, token, rules.stops + " \t"))
+    token
+  } else if rules.follows_later_brackets
+      and word_end > start
+      and line[word_end..].starts_with(" \{") {
+    word_end + 1
   } else {
-    (start, bare_end(line, first, first, stops))
+    first
   }
+
+  has_spaces = rules.is_header and not is_one_of(line, opening, "[\{")
+  stops = rules.stops + if has_spaces { "" } else { " \t" }
+  (start, bare_end(line, first, from, Rules { ..rules, stops }))
 }
 
 // Where the blanks and colour codes end, if they follow "Bearer" or "Basic" and include a blank.
@@ -350,9 +363,15 @@ fn leads_to_string(so_far: [u8]) -> Bool {
   ["(", "(b", "(u", "\{", "\{b", "\{u"].any(lead => plain.ends_with(lead))
 }
 
-fn bare_end(line: [u8], start: Int, from: Int, stops: Str) -> Int {
+fn bare_end(line: [u8], start: Int, from: Int, rules: Rules) -> Int {
   var at = from
-  while at < line.size and not is_one_of(line, at, stops) {
+  while at < line.size and not is_one_of(line, at, rules.stops) {
+    opens = is_one_of(line, at, "[\{(") and not line[..=at].ends_with("\u{1b}[")
+    if opens and rules.follows_later_brackets {
+      at = brackets_end(line, at)
+      continue
+    }
+
     if is_quote(line[at]) {
       is_last = at + 1 == line.size or is_one_of(line, at + 1, " \t,}])")
       if is_last and not leads_to_string(line[start..at]) {

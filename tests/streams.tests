@@ -103,6 +103,7 @@ const vocabularies: List<List<Text>> = [
   ["token=", "&secret=", "pwd=", "Bearer", "Bearer ", "bASIC ", "B", "ea", "sic", " ", "\t", "a"],
   ["by", "BY", "Com", "pass=", "Pass=", "PASS=", "pass", "_", ".", "2", "a", "A", " ", "="],
   ["password_", "PassWord", "pass", "word_", "_", ".", "2", "x", "bypass", "token", " ", "=", ":a"],
+  ["pwd=a", "Cookie:", "a", " ", " \{", "}", "(", ")", "[", "]", "\u{1b}", "\u{1b}[0m", `"`],
   ["pwd=", "token=", "pwd=b", "b", "u", "(", ")", "\{", "'", "'", `"`, `\`, ",", " ", "a"],
 ]
 
@@ -153,6 +154,19 @@ test "the text and the counts are the model's, wherever the chunks are cut" (see
     expected = modeled(text)
     expect (text, run([text[..]])) == (text, expected)
     expect (text, run_in_chunks(text, 4096, edit rng)) == (text, expected)
+  }
+}
+
+test "following a later bracket never releases a byte or loses a count" (seed: Int) {
+  var rng = random.new(seed)
+  for _ in 0..streams_per_seed {
+    text = any_stream(edit rng)
+    finds = model.field_values(text)
+    for short in model.field_values(text, follows_later_brackets: false) {
+      expect finds.any(
+        find => find.kind == short.kind and find.start == short.start and find.end >= short.end
+      )
+    }
   }
 }
 
