@@ -197,8 +197,15 @@ test "finds of different kinds share a mask, and each counts" {
 
 test "a value isn't held, so it may be longer than the limit" {
   expect released("password=h") == "password=█"
-  expect masked("password=hunter ok", 0) == "password=█ ok"
+  expect masked("password=hunter! ok", 0) == "password=█ ok"
   expect counted("secret=a://b:cdefgh ok", 0) == Counts { tokens: 1 }
+}
+
+test "the space after a word is held, since a brace may follow" {
+  expect released("password=hunter ") == "password=█"
+  expect masked("password=hunter ok", 1) == "password=█ ok"
+  expect masked("password=hunter ok", 0) == "password=█ok"
+  expect counted("password=hunter ok", 0) == Counts { passwords: 1, overflows: 1 }
 }
 
 test "a backslash in a string is held only if it could be part of the closing quote" {
