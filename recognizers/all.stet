@@ -72,6 +72,7 @@ pub fn Recognizers.finish(edit self) -> Size {
     @cards.forgets(old @text)
   }
 
+  @fields.finish()
   @keys.finish()
   @text = proof_only([])
   report.secret_before
