@@ -109,7 +109,6 @@ pub fn Recognizers.skip(edit self, text: [u8]) -> Size {
 }
 
 const possible_starts = ascii_set("0123456789-:=_\u{1b}")
-const digits = ascii_set("0123456789")
 
 // The text up to the first byte that a recognizer has to see.
 fn quiet_start(text: [u8]) -> [u8] {
@@ -129,6 +128,6 @@ fn quiet_start(text: [u8]) -> [u8] {
     }
 
     if may_start { return text[..at] }
-    at = max(at + 1, text.skip(at, digits))
+    at += max(1, text[at..].find_where(byte => not byte.is_digit()) else text.size - at)
   }
 }

@@ -89,7 +89,16 @@ pub fn Fields.read(edit self, byte: u8, before: ProofOnly<List<u8>>) -> Report {
       and @tokens == old @tokens + rules.newly_counted(before, byte, :token)
   }
 
-  is_on_later_line = @read_later_lines(byte)
+  var report = Report { is_secret: @read_later_lines(byte) }
+  if not @readers.is_empty() { report = report.merged(@read_values(byte)) }
+  @doubt = report.doubt
+  @indent.read(byte)
+  if @name.read(byte, before) is some(field) { @open(field) }
+  report
+}
+
+// Gives the byte to the values of this line's fields.
+fn Fields.read_values(edit self, byte: u8) -> Report {
   spec readers = @readers
   var report = Report {}
   for at, edit reader in @readers {
@@ -107,7 +116,6 @@ pub fn Fields.read(edit self, byte: u8, before: ProofOnly<List<u8>>) -> Report {
     }
   }
 
-  @doubt = report.doubt
   prove @readers == readers.map(reader => reader.after(byte))
   for reader in @readers {
     if reader.value.is_unfinished() {
@@ -119,9 +127,7 @@ pub fn Fields.read(edit self, byte: u8, before: ProofOnly<List<u8>>) -> Report {
   }
 
   @readers.retain(reader => not reader.value.is_over())
-  @indent.read(byte)
-  if @name.read(byte, before) is some(field) { @open(field) }
-  report.merged(Report { is_secret: is_on_later_line })
+  report
 }
 
 // Ends the values that would go on past the line feed that was just read.

@@ -18,7 +18,8 @@ pub fn Indent.read(edit self, byte: u8) {
 
 // Reads a run of bytes. Only the start of its last line matters.
 pub fn Indent.skip(edit self, text: [u8]) {
-  from = text.find_last_where(byte => byte is '\n' | '\r') else 0
+  line_feed = text.find_last('\n') else 0
+  from = line_feed + (text[line_feed..].find_last('\r') else 0)
   for at in from..text.size {
     @read(text[at])
     if @is_over { return }
