@@ -65,14 +65,14 @@ pub fn Recognizers.finish(edit self) -> Size {
   claim @tally() == (old self).tally().after(old @text, '\n')
 
   // The end of the stream settles whatever the end of a line would.
+  before = @text
   report = @read('\n')
   proof {
-    @fields.forgets(old @text)
     @urls.forgets(old @text)
     @cards.forgets(old @text)
   }
 
-  @fields.finish()
+  @fields.finish(before)
   @keys.finish()
   @text = proof_only([])
   report.secret_before

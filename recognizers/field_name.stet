@@ -104,6 +104,7 @@ pub fn may_end(text: [u8], at: Size) -> Bool {
 // False only if the "_" at `at` is seen not to be that of "password_". Two letters rule out most.
 pub fn may_end_part(text: [u8], at: Size) -> Bool {
   require at < text.size
+  claim result or lacks_part(text[..=at])
 
   at < 4 or (text[at - 4].lower_ascii() == 'w' and text[at - 1].lower_ascii() == 'd')
 }
@@ -135,9 +136,12 @@ pub fn Name.read(edit self, byte: u8, before: ProofOnly<List<u8>>) -> Field? {
     @has_read(before + [byte]) and result == rules.field_after(before, byte)
   }
 
-  claim if always_restarts(byte) { @has_read(before + [byte]) }
+  claim if always_restarts(byte) or (starts_word(before, byte) and old self == Name()) {
+    @has_read(before + [byte])
+  }
 
   proof after_byte(before, byte)
+  proof part_after_byte(before, byte)
   if @code is not :outside {
     if code_after(@code, byte) is some(code) {
       @code = code
@@ -174,6 +178,7 @@ pub fn Name.skip(edit self, text: [u8], before: ProofOnly<List<u8>>) {
   from = start else 0
   for at in from..text.size {
     invariant if (old self).has_read(before) { @has_read(before + text[..at]) or at == start }
+    invariant if at == start { self == Name() }
 
     _ = @read(text[at], proof_only(before + text[..at]))
   }
@@ -182,6 +187,10 @@ pub fn Name.skip(edit self, text: [u8], before: ProofOnly<List<u8>>) {
 // Where the name is last seen to restart: at a byte that always restarts it, or a word after a
 // space.
 fn last_restart(text: [u8]) -> Size? {
+  claim if result is some(at) {
+    at < text.size and (always_restarts(text[at]) or starts_word(text[..at], text[at]))
+  }
+
   for at, byte in reverse text {
     if always_restarts(byte) or (text.get(at - 1) == ' ' and byte.is_letter()) { return at }
   }

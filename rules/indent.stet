@@ -13,3 +13,12 @@ pub spec fn ends_in_indent(text: [u8]) -> Bool {
   if text.last() is none | some('\r' | '\n') { return true }
   text.last() is some(' ' | '\t') and ends_in_indent(text[..text.size - 1])
 }
+
+// Once an indent is over, the rest of its line makes no difference.
+pub proof fn indent_stays(text: [u8], from: Int) {
+  require 0 <= from <= text.size, not ends_in_indent(text[..from])
+  require every at in from..text.size { text[at] is not '\r' | '\n' }
+  claim last_indent(text) == last_indent(text[..from]) and not ends_in_indent(text)
+
+  if from < text.size { indent_stays(text[..text.size - 1], from) }
+}

@@ -1,17 +1,22 @@
 part of field_value
 
-// A value is plain if it's one word or one string, with no escapes or colour codes before it.
-// These are the places that the stream can be at, from its separator on.
-pub type Place = in_gap | in_word | in_string(u8)
+// A value is plain if it's one word, string, block marker or bracket, with no escapes or colour
+// codes before it. These are the places that the stream can be at, from its separator on.
+pub type Place = in_gap | in_word | in_string(u8) | in_block_marker | in_bracket
 
-// It's none if the byte ends the value, or shows that it isn't a plain one.
-pub spec fn Place.after(self, byte: u8) -> Place? {
-  match self {
-    :in_gap if byte is ' ' | '\t' => self
-    :in_gap if byte is '"' | '\'' => Place.in_string(byte)
-    :in_gap if byte is '=' | '>' | colour.escape => none
-    :in_gap | :in_word => if is_in_word(byte) { Place.in_word } else { none }
-    :in_string(quote) => if byte == quote or byte is '\\' | '\r' | '\n' { none } else { self }
+// A byte leads nowhere if it ends the value, or shows that it isn't a plain one. One that starts a
+// block marker or opens a bracket also starts a word.
+pub spec fn Place.leads_to(self, byte: u8, next: Place) -> Bool {
+  match (self, next) {
+    (:in_gap, :in_gap) => byte is ' ' | '\t'
+    (:in_gap, :in_string(quote)) => byte is '"' | '\'' and byte == quote
+    (:in_gap, :in_word) => is_in_word(byte) and byte is not '=' | '>' | colour.escape
+    (:in_gap, :in_block_marker) => byte is '|' | '>'
+    (:in_gap, :in_bracket) => byte is '[' | '{' | '('
+    (:in_word, :in_word) => is_in_word(byte)
+    (:in_string(quote), _) => next == self and byte != quote and byte is not '\\' | '\r' | '\n'
+    (:in_block_marker, :in_block_marker) => byte is '+' | '-' | '0'..='9'
+    else => false
   }
 }
 
@@ -28,9 +33,13 @@ pub spec fn Value.is_at(self, place: Place) -> Bool {
   (@code is :outside or (place is :in_word and @is_after_scheme()))
     and @backslashes == 0
     and (@open_brackets == 0
-      or (place is :in_word and @code is :outside and @stage is :bare | :rest_of_line))
+      or (place is :in_word | :in_bracket
+        and @code is :outside
+        and @stage is :bare | :rest_of_line))
     and (@stage is :rest_of_line or match place {
-      :in_gap => @stage is :separator | :before_value
+      :in_gap => @stage is :separator | :before_value and @shape is :empty
+      :in_block_marker => @stage is :bare | :long_separator and @shape is :block_marker
+      :in_bracket => @open_brackets > 0
       :in_word => @stage is :bare | :in_scheme(_, _)
       :in_string(quote) => @stage is :quoted and @quote == quote
     })
