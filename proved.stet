@@ -183,10 +183,7 @@ pub proof fn hides_later_lines(
   gap_goes_on(text, separator, start)
   plain_value_is_carried(text, start, end)
   lines_go_on(text, end + 1, at, last_indent(text[..end]))
-  if not ends_in_indent(text[..=at]) {
-    prove is_found_by(text, at, at)
-    found_is_masked(text, limit, at, at + 1)
-  }
+  if not ends_in_indent(text[..=at]) { found_is_masked(text, limit, at, at + 1) }
 }
 
 pub proof fn hides_card(text: [u8], limit: Size, start: Int, end: Int) {

@@ -95,7 +95,6 @@ pub proof fn value_is_carried(before: [u8], byte: u8, place: Place) {
 
   spec readers = rules.open_values(before)
   spec moved = readers.map(reader => reader.after(byte))
-  prove (before + [byte])[..before.size] == before
   if readers.find_where(reader => reader.is_at(place, before.size)) is some(at) {
     prove moved[at].value.is_unfinished()
     prove rules.unfinished(moved, last_indent(before)).size > 0

@@ -63,15 +63,6 @@ proof fn after_byte(before: [u8], byte: u8) {
       and not rules.ends_in_gap(before)
       and not rules.has_password_part(before)
   }
-
-  if rules.ends_in_open_code(before) { no_part_in_code(before) }
-}
-
-proof fn no_part_in_code(text: [u8]) {
-  require rules.ends_in_open_code(text)
-  claim not rules.has_password_part(text)
-
-  if text.last() is some('0'..='9') { no_part_in_code(text[..text.size - 1]) }
 }
 
 spec fn starts_word(before: [u8], byte: u8) -> Bool { before.last() == ' ' and byte.is_letter() }
