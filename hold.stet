@@ -76,13 +76,16 @@ pub fn Hold.push(edit self, byte: u8, report: Report) {
   }
 }
 
-// Takes a run of bytes that are neither secret nor in doubt.
-pub fn Hold.pass(edit self, bytes: [u8]) {
-  proved require @doubt == 0
-  claim @marks() == Marks { ..(old self).marks(), stream: (old self).stream() + clean(bytes) }
+// Takes a run of bytes that aren't secret, though the last `doubt` of them may turn out to be.
+pub fn Hold.pass(edit self, bytes: [u8], doubt: Size = 0) {
+  proved require @doubt == 0 and doubt <= min(bytes.size, @limit)
+  claim @marks()
+    == Marks { ..(old self).marks(), stream: (old self).stream() + clean(bytes), doubt }
   claim @sent() == (old self).sent()
 
-  @output.write_clean(bytes)
+  (@doubt, @is_overflowing) = (doubt, false)
+  @output.write_clean(bytes[..bytes.size - doubt])
+  for byte in bytes.last_items(doubt) { @held.push(Marked { byte, is_secret: false }) }
 }
 
 // Ends the stream. Its last `secret_before` bytes were secret, and the rest of the doubt is

@@ -59,6 +59,17 @@ test "clean bytes that pass in one go separate two masks, unless there are none"
   expect play(edit hold, "E") == "cd{mask}"
 }
 
+test "bytes that pass in one go may end in doubt" {
+  var hold = Hold(2)
+  expect play(edit hold, "123") == mask
+  hold.finish(0)
+  hold.pass("abc", 1)
+  expect play(edit hold, "4") == "ab" and hold.size() == 2
+  expect play(edit hold, "d") == "c4d"
+  hold.pass("efg", 2)
+  expect play(edit hold, "!h") == "e{mask}h"
+}
+
 test "finishing releases what was in doubt" {
   var hold = Hold(9)
   expect play(edit hold, "a12") == "a"
