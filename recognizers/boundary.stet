@@ -1,0 +1,36 @@
+// Says where a shaped token may start: not after a letter or digit, unless that ends a colour code
+// or an escape such as "\n", "\u003d" or "%3d".
+
+import ./colour { Code, code_after }
+
+// How much of an escape has just been read.
+type Escape = nothing | backslash | lacks_hex_digits(Size) | whole
+
+fn Escape.after(self, byte: u8) -> Escape {
+  match (self, byte) {
+    (_, '\\') => :backslash
+    (_, '%') => :lacks_hex_digits(2)
+    (:backslash, 'n' | 'r' | 't') => :whole
+    (:backslash, 'u') => :lacks_hex_digits(4)
+    (:lacks_hex_digits(count), '0'..='9' | 'a'..='f' | 'A'..='F') => {
+      if count > 1 { :lacks_hex_digits(count - 1) } else { :whole }
+    }
+    else => :nothing
+  }
+}
+
+pub type Boundary {
+  // Whether the next byte may start a token.
+  pub readonly is_here: Bool = true,
+  code: Code = :outside,
+  escape: Escape = :nothing,
+}
+
+pub fn Boundary.new() -> Boundary { Boundary {} }
+
+pub fn Boundary.read(edit self, byte: u8) {
+  ends_code = @code is :in_parameters and byte == 'm'
+  @code = if byte == colour.escape { :after_escape } else { code_after(@code, byte) else :outside }
+  @escape = @escape.after(byte)
+  @is_here = not (byte.is_letter() or byte.is_digit()) or ends_code or @escape is :whole
+}
