@@ -78,7 +78,8 @@ pub fn Hold.push(edit self, byte: u8, report: Report) {
 
 // Takes a run of bytes that aren't secret, though the last `doubt` of them may turn out to be.
 pub fn Hold.pass(edit self, bytes: [u8], doubt: Size = 0) {
-  proved require @doubt == 0 and doubt <= min(bytes.size, @limit)
+  require doubt <= bytes.size
+  proved require @doubt == 0 and doubt <= @limit
   claim @marks()
     == Marks { ..(old self).marks(), stream: (old self).stream() + clean(bytes), doubt }
   claim @sent() == (old self).sent()

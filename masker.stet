@@ -29,6 +29,8 @@ pub data Counts {
   private_keys: Int = 0,
   // Stretches of doubtful text that were masked because they outgrew the holding limit.
   overflows: Int = 0,
+  // Tokens that are known by their shape, with or without a field's name.
+  shaped_tokens: Int = 0,
 }
 
 pub data Status {
@@ -87,7 +89,7 @@ export fn Masker.feed(edit self, chunk: [u8]) -> List<u8> {
     if @hold.doubt == 0 and @hold.limit >= max_skipped_doubt {
       spec progress = @progress()
       skipped = @recognizers.skip(chunk[at..])
-      @hold.pass(chunk[at..at + skipped])
+      @hold.pass(chunk[at..at + skipped], @recognizers.shapes.doubt)
       proof quiet_text_passes(progress, chunk[at..at + skipped])
       proof start.after_both(chunk[..at], chunk[at..at + skipped])
       at += skipped
@@ -135,6 +137,7 @@ export fn Masker.status(self) -> Status {
     cards: @recognizers.cards.found,
     private_keys: @recognizers.keys.found,
     overflows: @hold.overflows,
+    shaped_tokens: @recognizers.shapes.found,
   }
 
   Status { counts, held: @hold.size(), is_inside_key: @recognizers.keys.is_inside }

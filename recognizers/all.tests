@@ -11,6 +11,7 @@ fn skipped(text: Str) -> Text {
 
   expect (text, fast.fields, fast.urls) == (text, slow.fields, slow.urls)
   expect (text, fast.cards, fast.keys) == (text, slow.cards, slow.keys)
+  expect (text, fast.shapes) == (text, slow.shapes)
   text.bytes[..size].utf8_lossy()
 }
 
@@ -24,6 +25,7 @@ test skipped {
   "to http://host"                         => "to http"
   "card 4111 1111 1111 1111"               => "card "
   "a -----BEGIN"                           => "a "
+  "why skip a glove, ghp_a"                => "why skip a glove, "
 }
 
 test "it stops short of text that's still in doubt" {
@@ -34,7 +36,8 @@ test "it stops short of text that's still in doubt" {
 }
 
 test "skipping leaves the state that reading would" (seed: Int) {
-  pieces = "1234|7| |-|:|/|.|,|=|pwd|password|_|name|\u{1b}|[|;|m|\n|\r".split('|').list()
+  pieces =
+    "1234|7| |-|:|/|.|,|=|pwd|password|_|name|\u{1b}|[|;|m|\n|\r|s|k|gh|p|%|\\|n".split('|').list()
   var rng = random.new(seed)
   for _ in 0..100 {
     var text = ""

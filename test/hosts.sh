@@ -21,10 +21,11 @@ lines() { yes -- "$2" | head -n "$1"; }
   lines 3 'db://ann:a@host'
   lines 4 '4111111111111111'
   lines 5 '-----BEGIN PRIVATE KEY----- a -----END PRIVATE KEY-----'
+  lines 7 'ghp_a1B2c3D4e5F6g7H8i9J0'
   lines 6 'db://ann:longer-than-the-limit-of-thirty-bytes'
 } | tmp/logmask -hold 30 > tmp/sent 2> tmp/counts
 test "$(cat tmp/counts)" = \
-  '{"passwords":1,"tokens":2,"url_passwords":3,"cards":4,"private_keys":5,"overflows":6}'
+  '{"passwords":1,"tokens":2,"url_passwords":3,"cards":4,"private_keys":5,"overflows":6,"shaped_tokens":7}'
 test "$(tail -n 1 tmp/sent)" = 'db://ann:[REDACTED]'
 
 # A folder can't be read as input.

@@ -106,6 +106,8 @@ const vocabularies: List<List<Text>> = [
   ["pwd=a", "Cookie:", "a", " ", " \{", "}", "(", ")", "[", "]", "\u{1b}", "\u{1b}[0m", `"`],
   ["pwd:", "token: ", "|", ">", "-", "2", "a", " ", "'", "\n", "\n ", "\n\t ", "\r\n   ", "\r"],
   ["pwd=", "token=", "pwd=b", "b", "u", "(", ")", "\{", "'", "'", `"`, `\`, ",", " ", "a"],
+  ["ghp_", "sk-", "ant-", "sk_live_", "AIza", "g", "a1B2c3D4e", "a1B2c3D4e5", "_", "-", ".", " "],
+  ["xoxb-a1B2c3D4e5F6g7H8i9J0 ", `\`, `\u0`, "n", "%", "3", "0D", "\u{1b}[", ";", "m"],
 ]
 
 fn any_stream(edit rng: random.Rng) -> List<u8> {
@@ -141,6 +143,7 @@ fn modeled(text: [u8]) -> Outcome {
     url_passwords: model.count(finds, :url_password),
     cards: model.count(finds, :card),
     private_keys: model.count(finds, :private_key),
+    shaped_tokens: model.count_shapes(text),
   }
 
   Outcome { text: model.masked(text, finds), counts }
@@ -390,7 +393,11 @@ test "only the indents and line endings of a value's later lines get out" (seed:
     }
 
     last = "\n{indent}ok\n{indent}  ok"
-    out = run_in_chunks(concat([text, last]), rng.below(40), edit rng).text
+    limit = rng.below(40)
+    out = run_in_chunks(concat([text, last]), limit, edit rng).text
+
+    // An "s" could start a prefix.
+    if limit == 0 { expected = expected.replace("secrets", "█ecrets") }
     expect (text, out.utf8_lossy().replace("[REDACTED]", "█")) == (text, expected + last)
   }
 }

@@ -39,6 +39,8 @@ type Counts struct {
 	PrivateKeys  int64 `json:"private_keys"`
 	// Stretches of doubtful text that were masked because they outgrew the holding limit.
 	Overflows int64 `json:"overflows"`
+	// Tokens that are known by their shape, with or without a field's name.
+	ShapedTokens int64 `json:"shaped_tokens"`
 }
 
 // Status describes a stream so far.
@@ -113,6 +115,7 @@ func (m *Masker) Status() (Status, error) {
 			Cards:        int64(status.counts.cards),
 			PrivateKeys:  int64(status.counts.private_keys),
 			Overflows:    int64(status.counts.overflows),
+			ShapedTokens: int64(status.counts.shaped_tokens),
 		},
 		Held:      int(status.held),
 		InsideKey: bool(status.is_inside_key),
