@@ -1,5 +1,6 @@
 // Looks ahead for a shape's first three bytes, so that text which has none can be skipped.
 
+import ./jwt
 import ./prefixed { Prefix }
 
 pub const head_size = 3
@@ -15,6 +16,7 @@ fn pair_code(first: u8, second: u8) -> Int { Int(first % 32) * 32 + Int(second %
 pub fn Heads.new(prefixes: [Prefix]) -> Heads {
   var heads = Heads {}
   for prefix in prefixes { heads.add(prefix) }
+  heads.add(jwt.head)
   heads
 }
 

@@ -21,7 +21,8 @@ type Candidate { index: Size, size: Size = 0 }
 
 pub type Prefixed {
   pub readonly prefixes: List<Prefix>,
-  pub readonly sizes: Sizes = Sizes {},
+  // The size of the longest token that the stream ends with, or 0.
+  size: Size = 0,
   // Each is dropped a byte after it becomes a token, so however long that is, they don't pile up.
   candidates: List<Candidate> = [],
 }
@@ -29,7 +30,7 @@ pub type Prefixed {
 
 pub fn Prefixed.new(take prefixes: List<Prefix>) -> Prefixed { Prefixed { prefixes } }
 
-pub fn Prefixed.read(edit self, byte: u8, may_start: Bool) {
+pub fn Prefixed.read(edit self, byte: u8, may_start: Bool) -> Sizes {
   @candidates.retain(candidate => takes(@prefixes[candidate.index], candidate.size, byte))
   if may_start and byte.is_letter() {
     for index, prefix in @prefixes {
@@ -37,18 +38,15 @@ pub fn Prefixed.read(edit self, byte: u8, may_start: Bool) {
     }
   }
 
-  if @sizes.whole > 0 and Shape.prefixed.allows(byte) {
-    @sizes.whole += 1
-  } else {
-    @sizes.whole = 0
-  }
-
-  @sizes.open = @sizes.whole
+  if @size > 0 and Shape.prefixed.allows(byte) { @size += 1 } else { @size = 0 }
+  var open = @size
   for edit candidate in @candidates {
     candidate.size += 1
-    whole = if candidate.is_whole(@prefixes) { candidate.size } else { 0 }
-    @sizes = @sizes.merged(Sizes { whole, open: candidate.size })
+    open = max(open, candidate.size)
+    if candidate.is_whole(@prefixes) { @size = max(@size, candidate.size) }
   }
+
+  Sizes { whole: @size, open }
 }
 
 // Whether the last byte completed a token of at most `size` bytes.

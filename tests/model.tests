@@ -443,9 +443,18 @@ fn shapes(text: [u8]) -> List<Shape> {
       end = token_end(text, body, "")
       if end - body >= 20 { found.push(Shape(start, body + 20, end)) }
     }
+
+    if jwt(text, start) is some(shape) { found.push(shape) }
   }
 
   found
+}
+
+fn jwt(text: [u8], start: Int) -> Shape? {
+  if not text[start..].starts_with("eyJ") { return none }
+  end = run_start(text, token_end(text, start, "."), byte => byte == '.')
+  second_dot = start + try text[start..end].find_all_bytes(".").get(1)
+  Shape(start, run_end(text, second_dot, byte => byte == '.') + 1, end)
 }
 
 // Where the run of token characters and these others that starts at `from` ends.

@@ -41,6 +41,14 @@ test "near misses pass" {
 
 test masked {
   "STRIPE_KEY_sk_live_§" => "STRIPE_KEY_█"
+  "eyJ..a"               => "█"
+  "eyJa.b.c..d.."        => "█.."
+  "eyJa.b.c=d"           => "█=d"
+  "EyJa.b.c keyJa.b.c"   => "EyJa.b.c keyJa.b.c"
+  "eyJa-ghp_§.b c"       => "eyJa-█.b c"
+  "eyJa-ghp_§.b.c"       => "█"
+  "ghp_§-eyJa.b c"       => "█.b c"
+  "ghp_§-eyJa.b.c"       => "█"
   "sk-sk-ant-§"          => "sk-█"
   "ghp_ghp_§"            => "█"
   "ghp_§\nabc"           => "█\nabc"
@@ -49,18 +57,25 @@ test masked {
 }
 
 test released {
-  "a g"     => "a "
-  "a go"    => "a go"
-  "a log"   => "a log"
-  "a ghp_b" => "a "
-  "a ghp_§" => "a █"
+  "a g"          => "a "
+  "a go"         => "a go"
+  "a log"        => "a log"
+  "a ghp_b"      => "a "
+  "a ghp_§"      => "a █"
+  "a eyJb.c."    => "a "
+  "a eyJb.c.d"   => "a █"
+  "a eyJb.c.d.." => "a █"
 }
 
 fn shaped_tokens(text: Str) -> Int { counted(text).shaped_tokens }
 
 test shaped_tokens {
-  "ghp_§-ghp_§" => 1
-  "ghp_§.ghp_§" => 2
+  "ghp_§-ghp_§"         => 1
+  "ghp_§.ghp_§"         => 2
+  "eyJa.eyJb.c.d.ghp_§" => 1
+  "ghp_§-eyJa.b.c"      => 1
+  // The outer JWT overlaps the prefixed token, but the inner one doesn't.
+  "eyJ-ghp_§.eyJa.b.c"  => 2
 }
 
 test "a prefixed token can be far longer than the limit" {
@@ -73,4 +88,22 @@ test "what could become a token is masked if it outgrows the limit" {
   expect masked("ghp_§ ok", 8) == "█ ok"
   expect counted("ghp_§ ok", 8) == Counts { overflows: 1, shaped_tokens: 1 }
   expect masked("go", 0) == "█o" and counted("go", 0) == Counts { overflows: 1 }
+}
+
+test "a token may start straight after a colour code or an escape" {
+  text = `␛[35mghp_§␛[0m "a\nxoxb-§\n" x%3deyJa.b.c%26y \u003DAIza§ 35mghp_§` + "\n"
+  expect masked(text) == `␛[35m█␛[0m "a\n█\n" x%3d█%26y \u003D█ 35mghp_§` + "\n"
+  expect counted(text) == Counts { shaped_tokens: 4 }
+}
+
+test "a JWT can be far longer than the limit" {
+  text = spelled("eyJa.{"§".repeat(5000)}.c ok\n")
+  outcome = helpers.run(text.bytes.chunks(each(1, 61, text.size)).list(), 64)
+  expect outcome.text == "[REDACTED] ok\n".bytes
+  expect outcome.counts == Counts { shaped_tokens: 1, overflows: 1 }
+}
+
+test "the dots after a JWT pass, even if it outgrew the limit" {
+  expect masked("eyJa.eyJ§.c... ok", 8) == "█... ok"
+  expect counted("eyJa.eyJ§.c... ok", 8) == Counts { shaped_tokens: 1, overflows: 1 }
 }
