@@ -445,6 +445,7 @@ fn shapes(text: [u8]) -> List<Shape> {
     }
 
     if jwt(text, start) is some(shape) { found.push(shape) }
+    if bearer(text, start) is some(shape) { found.push(shape) }
   }
 
   found
@@ -455,6 +456,13 @@ fn jwt(text: [u8], start: Int) -> Shape? {
   end = run_start(text, token_end(text, start, "."), byte => byte == '.')
   second_dot = start + try text[start..end].find_all_bytes(".").get(1)
   Shape(start, run_end(text, second_dot, byte => byte == '.') + 1, end)
+}
+
+fn bearer(text: [u8], word: Int) -> Shape? {
+  if not text[word..].first_items(6).equals_no_case_ascii("Bearer") { return none }
+  start = run_end(text, word + 6, byte => byte is ' ' | '\t')
+  end = token_end(text, start, ".~+/=%")
+  if start > word + 6 and end - start >= 20 { Shape(start, start + 20, end) } else { none }
 }
 
 // Where the run of token characters and these others that starts at `from` ends.

@@ -109,6 +109,7 @@ const vocabularies: List<List<Text>> = [
   ["ghp_", "sk-", "ant-", "sk_live_", "AIza", "g", "a1B2c3D4e", "a1B2c3D4e5", "_", "-", ".", " "],
   ["xoxb-a1B2c3D4e5F6g7H8i9J0 ", `\`, `\u0`, "n", "%", "3", "0D", "\u{1b}[", ";", "m"],
   ["eyJ", "-eyJ", "eyJa.b", "e", "yJ", ".", ".", ".c", "-ghp_a1B2c3D4e5F6g7H8i9J", "a", " "],
+  [" Bearer ", "bEAR", "er", " ", "\t", "a1B2c3D4e", "a1B2c3D4e5", "~+/=%", "-", "eyJ..a", ","],
 ]
 
 fn any_stream(edit rng: random.Rng) -> List<u8> {
@@ -364,7 +365,7 @@ test "the token after Bearer or Basic doesn't get out, in any field that holds t
     text = line.replace("§", value + drawn_from("Zq7._-+/", 1 + rng.below(30), edit rng))
     outcome = run_in_chunks(text, 4096, edit rng)
     expect (text, outcome.text.utf8_lossy()) == (text, line.replace("§", "[REDACTED]"))
-    expect outcome.counts == Counts { tokens: 1 }
+    expect outcome.counts == Counts { tokens: 1, shaped_tokens: model.count_shapes(text) }
   }
 }
 
