@@ -21,7 +21,7 @@ Where text can be read two ways, these lean toward masking more.
 - Finds that touch share a mask too. Each find counts, so `password=4111111111111111` is a password and a card. A card that overlaps one already counted isn't counted again.
 - The limit counts held bytes, and may be 0. Bytes that are already known to be secret aren't held, so a value or a key can be any length.
 - Doubt that outgrows the limit is masked to its end and counts as one overflow, as well as any secret that it turns out to be.
-- `Finish` settles doubt as a line break would. Feeding may go on after it, but a secret that it cuts in two isn't recognized as one.
+- `Finish` settles doubt as a line break would. Feeding may go on after it, but a secret that it cuts in two isn't recognized as one, and finds that touch across it share a mask.
 - If logmask can't read its input, it drops what's still in doubt and exits with 1.
 
 **Field names**

@@ -10,7 +10,7 @@ import ./field { Fields }
 import ./field_name
 import ./heads { Heads, head_size }
 import ./key { Keys }
-import ./prefixed
+import ./prefixed { Prefix }
 import ./shape { Shapes }
 import ./url { Urls }
 
@@ -29,10 +29,10 @@ pub type Recognizers {
   claim @fields.has_read(@text) and @urls.has_read(@text)
   claim @cards.has_read(@text) and @keys.has_read(@text)
 
-pub fn Recognizers.new() -> Recognizers {
+pub fn Recognizers.new(take prefixes: List<Prefix>) -> Recognizers {
   claim result.text == [] and result.tally() == Tally {} and result.doubt() == 0
 
-  Recognizers { shapes: Shapes(prefixed.built_in()) }
+  Recognizers { shapes: Shapes(prefixes) }
 }
 
 pub spec fn Recognizers.tally(self) -> Tally {

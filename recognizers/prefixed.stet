@@ -16,6 +16,25 @@ pub fn built_in() -> List<Prefix> {
   built_in_prefixes.words().map(word => Prefix.of(copy word.bytes) else panic("it's a good prefix"))
 }
 
+export const max_added_prefixes = 32
+
+// Why a shipper's prefixes were refused. It never has one's text, which may be a pasted token.
+pub type Refusal =
+  // Holds the first bad one's place in the list, from 1.
+  | bad_prefix(Int)
+  | too_many_prefixes
+
+// The built-in prefixes, and then a shipper's own.
+pub fn with_added(added: [[u8]]) -> List<Prefix> {
+  var prefixes = built_in()
+  for at, text in added {
+    prefixes.push(Prefix.of(copy text) else fail Refusal.bad_prefix(at + 1))
+  }
+
+  if added.size > max_added_prefixes { fail Refusal.too_many_prefixes }
+  prefixes
+}
+
 // The last `size` bytes, which agree with the prefix at `index` as far as it goes.
 type Candidate { index: Size, size: Size = 0 }
 

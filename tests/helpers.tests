@@ -3,8 +3,9 @@ import ../masker { Counts, Masker, default_hold_limit }
 pub data Outcome { text: List<u8>, counts: Counts }
 
 // Runs a whole stream through a new masker, in the given chunks.
-pub fn run(chunks: [[u8]], limit: Size = default_hold_limit) -> Outcome {
-  var masker = Masker(limit), text = List<u8>()
+pub fn run(chunks: [[u8]], limit: Size = default_hold_limit, added: [[u8]] = []) -> Outcome {
+  var masker = if added.is_empty() { Masker(limit) } else { Masker.with_prefixes(limit, added) }
+  var text = List<u8>()
   for chunk in chunks {
     text.append(masker.feed(chunk))
     expect masker.status().held <= limit
