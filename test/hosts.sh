@@ -32,3 +32,15 @@ test "$(tail -n 1 tmp/sent)" = 'db://ann:[REDACTED]'
 status=0
 tmp/logmask < tmp > tmp/sent 2> tmp/counts || status=$?
 test "$status" = 1
+
+body=a1B2c3D4e5F6g7H8i9J0
+echo "acme_$body hvs.$body" | tmp/logmask -prefix acme_ -prefix hvs. > tmp/sent 2> tmp/counts
+test "$(cat tmp/sent)" = '[REDACTED] [REDACTED]'
+
+# A refused prefix is named by its place alone, and no log is written.
+status=0
+echo ok | tmp/logmask -prefix acme_ -prefix "acme_$body$body" > tmp/sent 2> tmp/error || status=$?
+test "$status" = 2
+test ! -s tmp/sent
+grep -q 'prefix 2 ' tmp/error
+test "$(grep -c "$body" tmp/error)" = 0

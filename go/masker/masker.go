@@ -28,6 +28,9 @@ const DefaultHoldLimit = int(C.masker_default_hold_limit)
 // ErrClosed is what a Masker returns after Close, or if New didn't make it.
 var ErrClosed = errors.New("masker: closed")
 
+// ErrPrefixes is wrapped by the error for a bad prefix, or too many.
+var ErrPrefixes = errors.New("masker: prefixes refused")
+
 // Counts says how many secrets of each kind have been masked. Finds that share a mask each count.
 type Counts struct {
 	// The values of fields such as "password".
@@ -64,6 +67,13 @@ type Masker struct {
 
 // New returns a Masker that never holds back more than holdLimit bytes. Close it to free its memory.
 func New(holdLimit int) (*Masker, error) {
+	return NewWithPrefixes(holdLimit)
+}
+
+// NewWithPrefixes is like New, but its Masker also finds tokens that have one of up to 32 more
+// prefixes. Each is 3 to 32 ASCII letters, digits, "_", "-" or ".", and starts with a letter.
+// An error gives the first bad one's place, from 1, and never its text.
+func NewWithPrefixes(holdLimit int, prefixes ...string) (*Masker, error) {
 	if holdLimit < 0 {
 		return nil, fmt.Errorf("masker: the holding limit is negative: %d", holdLimit)
 	}
@@ -71,14 +81,48 @@ func New(holdLimit int) (*Masker, error) {
 		heap:   (*C.masker_Heap)(C.calloc(1, C.sizeof_masker_Heap)),
 		handle: (*C.masker_Masker)(C.calloc(1, C.sizeof_masker_Masker)),
 	}
-	err := m.call(func() C.masker_TryStatus {
-		return C.masker_try_Masker_new(m.heap, C.int64_t(holdLimit), m.handle)
-	})
-	if err != nil {
+	if err := m.open(holdLimit, prefixes); err != nil {
 		m.Close()
 		return nil, err
 	}
 	return m, nil
+}
+
+// open has the library make the handle.
+func (m *Masker) open(holdLimit int, prefixes []string) error {
+	var pinner runtime.Pinner
+	defer pinner.Unpin()
+	texts := make([]C.masker_Bytes, len(prefixes))
+	for i, prefix := range prefixes {
+		data := unsafe.SliceData([]byte(prefix))
+		pinner.Pin(data)
+		texts[i] = C.masker_Bytes{data: (*C.uint8_t)(data), size: C.size_t(len(prefix))}
+	}
+	added := C.masker_BytesSlice{data: unsafe.SliceData(texts), size: C.size_t(len(texts))}
+
+	// Go sees a union as bytes, and wouldn't align it.
+	result := (*C.masker_MaskerOrRefusal)(C.calloc(1, C.sizeof_masker_MaskerOrRefusal))
+	defer C.free(unsafe.Pointer(result))
+	err := m.call(func() C.masker_TryStatus {
+		return C.masker_try_Masker_with_prefixes(m.heap, C.int64_t(holdLimit), added, result)
+	})
+	if err != nil {
+		return err
+	}
+	if result.kind != C.masker_MaskerOrRefusal_ok {
+		return refusalError((*C.masker_Refusal)(unsafe.Pointer(&result.anon0)))
+	}
+	*m.handle = *(*C.masker_Masker)(unsafe.Pointer(&result.anon0))
+	return nil
+}
+
+func refusalError(refusal *C.masker_Refusal) error {
+	if refusal.kind == C.masker_Refusal_too_many_prefixes {
+		const most = C.masker_max_added_prefixes
+		return fmt.Errorf("%w: prefix %d is over the limit of %d", ErrPrefixes, most+1, most)
+	}
+	place := *(*C.int64_t)(unsafe.Pointer(&refusal.anon0))
+	return fmt.Errorf(`%w: prefix %d must be 3 to 32 letters, digits, "_", "-" or ".", and start with a letter`, ErrPrefixes, place)
 }
 
 // Feed takes the stream's next chunk, and returns the masked text that's ready to be sent.

@@ -3,6 +3,7 @@ package masker
 import (
 	"errors"
 	"math"
+	"slices"
 	"strings"
 	"sync"
 	"testing"
@@ -82,6 +83,48 @@ func TestBadLimits(t *testing.T) {
 	for _, limit := range []int{-1, math.MaxInt} {
 		if _, err := New(limit); err == nil {
 			t.Errorf("the limit %d was accepted", limit)
+		}
+	}
+}
+
+const tokenBody = "a1B2c3D4e5F6g7H8i9J0"
+
+func TestAddedPrefixesBelongToOneMasker(t *testing.T) {
+	const line = "acme_" + tokenBody + " hvs." + tokenBody + "\n"
+	var group sync.WaitGroup
+	for _, prefix := range []string{"acme_", "hvs."} {
+		group.Add(1)
+		go func() {
+			defer group.Done()
+			m := must(NewWithPrefixes(DefaultHoldLimit, "ghp_", prefix))
+			defer m.Close()
+			want := strings.Replace(line, prefix+tokenBody, "[REDACTED]", 1)
+			for range 500 {
+				if text := string(must(m.Feed([]byte(line)))) + string(must(m.Finish())); text != want {
+					t.Errorf("with %s, got %q", prefix, text)
+				}
+			}
+			if counts := must(m.Status()).Counts; counts != (Counts{ShapedTokens: 500}) {
+				t.Errorf("with %s, counted %+v", prefix, counts)
+			}
+		}()
+	}
+	group.Wait()
+}
+
+func TestRefusedPrefixes(t *testing.T) {
+	for place, prefixes := range map[string][]string{
+		"prefix 1 ":  {""},
+		"prefix 2 ":  {"acme_", "acme_" + tokenBody + tokenBody},
+		"prefix 3 ":  slices.Repeat([]string{"acme_", "acme_", "acme\xff"}, 20),
+		"prefix 33 ": slices.Repeat([]string{"acme_"}, 33),
+	} {
+		m, err := NewWithPrefixes(DefaultHoldLimit, prefixes...)
+		if m != nil || !errors.Is(err, ErrPrefixes) {
+			t.Fatalf("%sgave %v", place, err)
+		}
+		if text := err.Error(); !strings.Contains(text, place) || strings.Contains(text, "acme") || strings.Contains(text, tokenBody) {
+			t.Errorf("%sgave %v", place, err)
 		}
 	}
 }

@@ -4,6 +4,7 @@ package main
 
 import (
 	"encoding/json"
+	"errors"
 	"flag"
 	"fmt"
 	"io"
@@ -14,26 +15,35 @@ import (
 
 func main() {
 	holdLimit := flag.Int("hold", masker.DefaultHoldLimit, "the most doubtful `bytes` to hold back")
+	var prefixes []string
+	// They aren't checked here, since flag's error would print a bad one, which may be a pasted token.
+	flag.Func("prefix", "also mask tokens that start with this `text` (may be repeated)", func(prefix string) error {
+		prefixes = append(prefixes, prefix)
+		return nil
+	})
 	flag.Parse()
 	if flag.NArg() > 0 {
-		fmt.Fprintln(os.Stderr, "usage: logmask [-hold bytes] < log")
+		fmt.Fprintln(os.Stderr, "usage: logmask [-hold bytes] [-prefix text]... < log")
 		os.Exit(2)
 	}
 
-	counts, err := ship(os.Stdout, os.Stdin, *holdLimit)
+	counts, err := ship(os.Stdout, os.Stdin, *holdLimit, prefixes...)
 	if err == nil {
 		err = json.NewEncoder(os.Stderr).Encode(counts)
 	}
 	if err != nil {
 		fmt.Fprintln(os.Stderr, "logmask:", err)
+		if errors.Is(err, masker.ErrPrefixes) {
+			os.Exit(2)
+		}
 		os.Exit(1)
 	}
 }
 
 // ship sends each chunk's text as soon as it's ready. If reading fails, what's still in doubt is
 // dropped, since it may be the first half of a secret.
-func ship(destination io.Writer, source io.Reader, holdLimit int) (masker.Counts, error) {
-	m, err := masker.New(holdLimit)
+func ship(destination io.Writer, source io.Reader, holdLimit int, prefixes ...string) (masker.Counts, error) {
+	m, err := masker.NewWithPrefixes(holdLimit, prefixes...)
 	if err != nil {
 		return masker.Counts{}, err
 	}
