@@ -3,6 +3,8 @@
 
 import ./colour { Code, code_after }
 
+const alphanumeric = ascii_set_where(byte => byte is 'a'..='z' | 'A'..='Z' | '0'..='9')
+
 // How much of an escape has just been read.
 type Escape = nothing | backslash | lacks_hex_digits(Size) | whole
 
@@ -28,9 +30,12 @@ pub type Boundary {
 
 pub fn Boundary.new() -> Boundary { Boundary {} }
 
-pub fn Boundary.read(edit self, byte: u8) {
+pub inline fn Boundary.read(edit self, byte: u8) {
+  @is_here = not alphanumeric.has(byte)
+  if @code is :outside and @escape is :nothing and byte is not '\\' | '%' | colour.escape { return }
+
   ends_code = @code is :in_parameters and byte == 'm'
   @code = if byte == colour.escape { :after_escape } else { code_after(@code, byte) else :outside }
   @escape = @escape.after(byte)
-  @is_here = not (byte.is_letter() or byte.is_digit()) or ends_code or @escape is :whole
+  @is_here = @is_here or ends_code or @escape is :whole
 }
