@@ -59,7 +59,7 @@ pub fn Recognizers.read(edit self, byte: u8) -> Report {
     .merged(@urls.read(byte, before))
     .merged(@cards.read(byte, before))
     .merged(@keys.read(byte, before))
-    .merged(@shapes.read(byte))
+    .merged(@shapes.read(byte, before))
 }
 
 // Ends the stream, and returns how many of its last bytes that shows to be secret.
@@ -104,7 +104,7 @@ pub fn Recognizers.skip(edit self, text: [u8]) -> Size {
   @fields.skip(quiet, @text)
   @urls.skip(quiet, @text)
   @cards.skip(quiet, @text)
-  @shapes.skip(quiet)
+  @shapes.skip(quiet, @text)
   proof quiet_for_all(@text, quiet)
   @text = proof_only(@text + quiet)
 

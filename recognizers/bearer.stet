@@ -1,6 +1,9 @@
 // Follows the token that comes after the word "Bearer" and some blanks.
 
-import ./shape { Shape, Sizes, min_run_size }
+part proofs/bearer
+
+import ../rules/shape as rules
+import ./shape { Shape, Sizes, is_longest, min_run_size }
 
 pub const word = "bearer"
 
@@ -14,7 +17,19 @@ pub type Bearer {
 
 pub fn Bearer.new() -> Bearer { Bearer {} }
 
-pub fn Bearer.read(edit self, byte: u8, may_start: Bool) -> Sizes {
+// `before` is all that has been read so far. Only the proofs look at it.
+pub fn Bearer.read(edit self, byte: u8, may_start: Bool, before: ProofOnly<List<u8>>) -> Sizes {
+  spec text = before + [byte]
+  claim if (old self).has_read(before) and may_start == rules.may_start_after(before) {
+    @has_read(text)
+      and result.whole <= text.size
+      and (every start in 0..text.size {
+        rules.is_bearer(text, start) == (start == text.size - result.whole)
+      })
+      and is_longest(result.open, 0, text.size, start => rules.may_be_bearer(text, start))
+  }
+
+  proof after_byte(before, byte)
   if (@size > 0 or @is_after_blanks) and Shape.bearer.allows(byte) { @size += 1 } else { @size = 0 }
   @is_after_blanks = byte is ' ' | '\t' and (@is_after_blanks or @letters == word.size)
 

@@ -1,6 +1,10 @@
 // Says where a shaped token may start: not after a letter or digit, unless that ends a colour code
 // or an escape such as "\n", "\u003d" or "%3d".
 
+part proofs/boundary
+
+import ../rules/field_name { ends_in_open_code }
+import ../rules/shape as rules
 import ./colour { Code, code_after }
 
 const alphanumeric = ascii_set_where(byte => byte is 'a'..='z' | 'A'..='Z' | '0'..='9')
@@ -30,7 +34,13 @@ pub type Boundary {
 
 pub fn Boundary.new() -> Boundary { Boundary {} }
 
-pub inline fn Boundary.read(edit self, byte: u8) {
+// `before` is all that has been read so far. Only the proofs look at it.
+pub inline fn Boundary.read(edit self, byte: u8, before: ProofOnly<List<u8>>) {
+  spec is_known =
+    (old self).has_read(before) or not (byte.is_letter() or byte.is_digit() or byte is '[' | ';')
+  claim if is_known { @has_read(before + [byte]) }
+
+  proof if is_known { escape_after_byte(@escape, before, byte) }
   @is_here = not alphanumeric.has(byte)
   if @code is :outside and @escape is :nothing and byte is not '\\' | '%' | colour.escape { return }
 

@@ -1,6 +1,6 @@
 fn is_boundary_after(text: Str) -> Bool {
   var boundary = Boundary()
-  for byte in text.bytes { boundary.read(byte) }
+  for byte in text.bytes { boundary.read(byte, proof_only([])) }
   boundary.is_here
 }
 

@@ -1,6 +1,9 @@
 // Follows tokens that are a prefix such as "ghp_", and then 20 or more token characters.
 
-import ./shape { Shape, Sizes, min_run_size }
+part proofs/prefixed
+
+import ../rules/shape as rules
+import ./shape { Shape, Sizes, is_longest, min_run_size }
 
 pub type Prefix = List<u8> where is_prefix(it)
 
@@ -49,17 +52,52 @@ pub type Prefixed {
 
 pub fn Prefixed.new(take prefixes: List<Prefix>) -> Prefixed { Prefixed { prefixes } }
 
-pub fn Prefixed.read(edit self, byte: u8, may_start: Bool) -> Sizes {
-  @candidates.retain(candidate => takes(@prefixes[candidate.index], candidate.size, byte))
-  if may_start and byte.is_letter() {
-    for index, prefix in @prefixes {
-      if prefix[0] == byte { @candidates.push(Candidate { index }) }
-    }
+// `before` is all that has been read so far. Only the proofs look at it.
+pub fn Prefixed.read(edit self, byte: u8, may_start: Bool, before: ProofOnly<List<u8>>) -> Sizes {
+  spec text = before + [byte]
+  spec is_known = (old self).has_read(before) and may_start == rules.may_start_after(before)
+  claim if is_known {
+    @has_read(text)
+      and is_longest(result.whole, 0, text.size, start => rules.is_prefixed(text, start, @prefixes))
+      and is_longest(
+        result.open,
+        0,
+        text.size,
+        start => rules.may_be_prefixed(text, start, @prefixes),
+      )
   }
 
+  @candidates.retain(candidate => takes(@prefixes[candidate.index], candidate.size, byte))
+  spec kept = @candidates
+  if may_start and byte.is_letter() { @add_candidates(byte) }
+  proof if is_known { choice_is_right(old self, kept, @candidates, before, byte) }
+
   if @size > 0 and Shape.prefixed.allows(byte) { @size += 1 } else { @size = 0 }
+  spec chosen = self
+  sizes = @grow_candidates()
+  proof if is_known { sizes_are_right(old self, chosen, self, sizes, before, byte) }
+  sizes
+}
+
+// Adds one for each prefix that starts with the byte.
+fn Prefixed.add_candidates(edit self, byte: u8) {
+  claim adds_starts(old @candidates, @candidates, @prefixes, byte)
+
+  for index, prefix in @prefixes {
+    invariant adds_starts(old @candidates, @candidates, @prefixes[..index], byte)
+
+    if prefix[0] == byte { @candidates.push(Candidate { index }) }
+  }
+}
+
+// Adds the byte that was just read to each candidate's size.
+fn Prefixed.grow_candidates(edit self) -> Sizes {
+  claim @has_grown(old self, result, @candidates.size)
+
   var open = @size
-  for edit candidate in @candidates {
+  for at, edit candidate in @candidates {
+    invariant @has_grown(old self, Sizes { whole: @size, open }, at)
+
     candidate.size += 1
     open = max(open, candidate.size)
     if candidate.is_whole(@prefixes) { @size = max(@size, candidate.size) }
