@@ -26,13 +26,16 @@ pub type Recognizers {
   pub readonly text: ProofOnly<List<u8>> = proof_only([]),
 }
   claim @fields.has_read(@text) and @urls.has_read(@text)
-  claim @cards.has_read(@text) and @keys.has_read(@text)
+  claim @cards.has_read(@text) and @keys.has_read(@text) and @shapes.has_read(@text)
 
 pub fn Recognizers.new(take prefixes: List<Prefix>) -> Recognizers {
   claim result.text == [] and result.tally() == Tally {} and result.doubt() == 0
+  claim result.prefixes() == prefixes
 
   Recognizers { shapes: Shapes(prefixes) }
 }
+
+pub spec fn Recognizers.prefixes(self) -> [Prefix] { @shapes.prefixes() }
 
 pub spec fn Recognizers.tally(self) -> Tally {
   Tally {
@@ -41,6 +44,7 @@ pub spec fn Recognizers.tally(self) -> Tally {
     url_passwords: @urls.found,
     cards: @cards.found,
     private_keys: @keys.found,
+    shaped_tokens: @shapes.found,
   }
 }
 
@@ -50,8 +54,10 @@ pub spec fn Recognizers.doubt(self) -> Int {
 
 pub fn Recognizers.read(edit self, byte: u8) -> Report {
   claim result.follows((old self).doubt(), byte) and @doubt() == result.doubt
-  claim result.as_ruling() == secrets.ruling(old @text, byte) and @text == old @text + [byte]
-  claim @tally() == (old self).tally().after(old @text, byte)
+  claim result.as_ruling() == secrets.ruling(old @text, byte, @prefixes())
+    and @text == old @text + [byte]
+  claim @tally() == (old self).tally().after(old @text, byte, @prefixes())
+  claim @shapes.has_prefixes_of(old @shapes)
 
   before = @text
   @text = proof_only(before + [byte])
@@ -65,8 +71,9 @@ pub fn Recognizers.read(edit self, byte: u8) -> Report {
 // Ends the stream, and returns how many of its last bytes that shows to be secret.
 pub fn Recognizers.finish(edit self) -> Size {
   claim result <= (old self).doubt() and @doubt() == 0
-  claim result == secrets.ruling(old @text, '\n').secret_before and @text == []
-  claim @tally() == (old self).tally().after(old @text, '\n')
+  claim result == secrets.ruling(old @text, '\n', @prefixes()).secret_before and @text == []
+  claim @tally() == (old self).tally().after(old @text, '\n', @prefixes())
+  claim @shapes.has_prefixes_of(old @shapes)
 
   // The end of the stream settles whatever the end of a line would.
   before = @text
@@ -74,6 +81,7 @@ pub fn Recognizers.finish(edit self) -> Size {
   proof {
     @urls.forgets(old @text)
     @cards.forgets(old @text)
+    @shapes.forgets(old @text)
   }
 
   @fields.finish(before)
@@ -87,9 +95,16 @@ pub fn Recognizers.finish(edit self) -> Size {
 // The text may not have a shape's head in it. Its last bytes are left in doubt if they could start
 // one.
 pub fn Recognizers.skip(edit self, text: [u8]) -> Size {
-  claim result <= text.size and @doubt() == (old self).doubt()
-  claim finds_nothing(old @text, text[..result]) and @text == old @text + text[..result]
-  claim @tally() == (old self).tally() and last_doubt(old @text, text[..result]) == 0
+  proved require @doubt() == 0 and @shapes.heads.are_absent(text)
+  claim result <= text.size
+    and @doubt() == @shapes.doubt
+    and @doubt() <= min(result, max_skipped_doubt)
+  claim @shapes.has_prefixes_of(old @shapes)
+  claim if text[..result].last() == '\n' { @doubt() == 0 }
+  claim finds_nothing(old @text, text[..result], @prefixes())
+    and @text == old @text + text[..result]
+  claim @tally() == (old self).tally()
+    and last_doubt(old @text, text[..result], @prefixes()) == @doubt()
 
   is_at_rest = @fields.is_at_rest()
     and @urls.is_at_rest()
@@ -105,16 +120,9 @@ pub fn Recognizers.skip(edit self, text: [u8]) -> Size {
   @urls.skip(quiet, @text)
   @cards.skip(quiet, @text)
   @shapes.skip(quiet, @text)
-  proof quiet_for_all(@text, quiet)
+  proof quiet_for_all(@text, quiet, @shapes.prefixes())
   @text = proof_only(@text + quiet)
-
-  // Each recognizer's doubt is its ruling's on the last byte, and is still 0.
-  proof if quiet.last() is some(byte) {
-    spec earlier = old @text + quiet[..quiet.size - 1]
-    prove earlier + [byte] == @text
-    prove secrets.ruling(earlier, byte).doubt == 0
-  }
-
+  proof @knows_last_doubt(old @text, quiet)
   quiet.size
 }
 

@@ -2,7 +2,7 @@ import random
 
 // Skips what it can of a text, and checks that `read` would have left the same state.
 fn skipped(text: Str) -> Text {
-  var fast = Recognizers(prefixed.built_in()), slow = Recognizers(prefixed.built_in())
+  var fast = Recognizers(prefixed.built_in), slow = Recognizers(prefixed.built_in)
   size = fast.skip(text.bytes[..fast.shapes.heads.find(text)])
   for byte in text.bytes[..size] {
     report = slow.read(byte)

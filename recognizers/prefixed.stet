@@ -13,10 +13,13 @@ fn is_prefix(text: [u8]) -> Bool {
     and text.all(byte => Shape.prefixed.allows(byte) or byte == '.')
 }
 
-const built_in_prefixes = "ghp_ gho_ ghu_ ghs_ ghr_ github_pat_ glpat- sk_live_ rk_live_ whsec_ sk-proj- sk-ant- xoxb- xoxp- AIza"
+pub const built_in = prefixes_in(
+  "ghp_ gho_ ghu_ ghs_ ghr_ github_pat_ glpat- sk_live_ rk_live_ whsec_ sk-proj- sk-ant- "
+    + "xoxb- xoxp- AIza"
+)
 
-pub fn built_in() -> List<Prefix> {
-  built_in_prefixes.words().map(word => Prefix.of(copy word.bytes) else panic("it's a good prefix"))
+fn prefixes_in(words: Str) -> List<Prefix> {
+  words.words().map(word => Prefix.of(copy word.bytes) else panic("a built-in prefix is bad"))
 }
 
 export const max_added_prefixes = 32
@@ -29,8 +32,14 @@ pub type Refusal =
 
 // The built-in prefixes, and then a shipper's own.
 pub fn with_added(added: [[u8]]) -> List<Prefix> {
-  var prefixes = built_in()
+  claim succeeds == rules.may_be_added(added)
+  claim if succeeds { result == built_in_and(added) }
+
+  var prefixes = built_in
   for at, text in added {
+    invariant every done in 0..at { rules.is_prefix(added[done]) }
+    invariant prefixes == built_in_and(added[..at])
+
     prefixes.push(Prefix.of(copy text) else fail Refusal.bad_prefix(at + 1))
   }
 

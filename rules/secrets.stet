@@ -1,13 +1,20 @@
-// The rules for the four kinds of secret, taken together.
+// The rules for the five kinds of secret, taken together.
 
+import ../recognizers/prefixed { Prefix }
 import ../report { Ruling }
 import ./card
 import ./field
 import ./key
+import ./shape
 import ./url
 
 // A byte is secret, or in doubt, if any of them says so.
-pub spec fn ruling(before: [u8], byte: u8) -> Ruling {
+pub spec fn ruling(before: [u8], byte: u8, prefixes: [Prefix]) -> Ruling {
+  opaque
+  ruling_without_shapes(before, byte).merged(shape.ruling(before, byte, prefixes))
+}
+
+pub spec fn ruling_without_shapes(before: [u8], byte: u8) -> Ruling {
   opaque
   field.ruling(before, byte)
     .merged(url.ruling(before, byte))
@@ -21,9 +28,10 @@ pub spec data Tally {
   url_passwords: Int = 0,
   cards: Int = 0,
   private_keys: Int = 0,
+  shaped_tokens: Int = 0,
 }
 
-pub spec fn Tally.after(self, before: [u8], byte: u8) -> Tally {
+pub spec fn Tally.after(self, before: [u8], byte: u8, prefixes: [Prefix]) -> Tally {
   opaque
   Tally {
     passwords: @passwords + field.newly_counted(before, byte, :password),
@@ -31,5 +39,6 @@ pub spec fn Tally.after(self, before: [u8], byte: u8) -> Tally {
     url_passwords: @url_passwords + Int(url.is_counted(before, byte)),
     cards: @cards + Int(card.is_counted(before, byte)),
     private_keys: @private_keys + Int(key.begins_key(before, byte)),
+    shaped_tokens: @shaped_tokens + Int(shape.is_counted(before, byte, prefixes)),
   }
 }

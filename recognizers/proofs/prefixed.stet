@@ -188,3 +188,12 @@ pub proof fn Prefixed.knows_new_tokens(self, before: [u8], byte: u8, size: Size)
     }
   }
 }
+
+// The built-in prefixes, and then these.
+pub spec fn built_in_and(added: [[u8]]) -> [Prefix] {
+  require every text in added { rules.is_prefix(text) }
+
+  if added.size == 0 { return built_in }
+  last: Prefix = added[added.size - 1]
+  built_in_and(added[..added.size - 1]) + [last]
+}
