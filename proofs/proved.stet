@@ -291,3 +291,54 @@ proof fn key_runs_out(text: [u8], start: Int, end: Int) {
     signs_stay(text[..end - longer.size], longer)
   }
 }
+
+// A byte of what has a token's form has been found, unless it's still in doubt and in no token yet.
+proof fn found_unless_in_doubt(text: [u8], end: Int, at: Int, prefixes: [Prefix]) {
+  require 0 <= at < end <= text.size
+  require end - at <= shape.longest_token(text[..end], prefixes)
+    or shape.doubt(text[..end], prefixes) < end - at <= shape.longest_open(text[..end], prefixes)
+  claim is_found(text, at, prefixes)
+
+  spec before = text[..end - 1]
+  prove before + [text[end - 1]] == text[..end]
+  shapes.was_open(before, text[end - 1], prefixes)
+  prove shape.longest_token(text[..end], prefixes) <= shape.longest_open(text[..end], prefixes)
+  if at < end - 1 - shape.doubt(before, prefixes) {
+    found_unless_in_doubt(text, end - 1, at, prefixes)
+  } else {
+    prove is_found_by(text, at, end - 1, prefixes)
+  }
+}
+
+proof fn shape_finds_token(text: [u8], at: Int, later: Int, prefixes: [Prefix]) {
+  require 0 <= later <= text.size
+  claim if covers(shape.ruling(text[..later], text.get(later) else '\n', prefixes), later, at) {
+    is_in_token(text, at, prefixes)
+  }
+
+  if later < text.size {
+    prove text[..later] + [text[later]] == text[..later + 1]
+  } else {
+    prove (text + ['\n'])[later] == '\n'
+    prove shape.longest_token(text + ['\n'], prefixes) == 0
+  }
+}
+
+proof fn tokens_stay(text: [u8], prefixes: [Prefix], more: [Prefix]) {
+  require every prefix in prefixes { more.has(prefix) }
+  claim shape.longest_token(text, prefixes) <= shape.longest_token(text, more)
+
+  spec size = shape.longest_token(text, prefixes)
+  prove size == 0 or shape.is_token(text, text.size - size, more)
+}
+
+proof fn other_counts_so_far(text: [u8], limit: Size, prefixes: [Prefix], others: [Prefix]) {
+  claim agree_but_for_shapes(
+    Progress.new(limit, prefixes).after(text).tally,
+    Progress.new(limit, others).after(text).tally,
+  )
+
+  if text.size > 0 {
+    other_counts_so_far(text[..text.size - 1], limit, prefixes, others)
+  }
+}
