@@ -11,10 +11,29 @@ A library for a Go log shipper. It takes a log stream in chunks of any size, and
 | `cards` | `paid by 4111 1111 1111 1111.` | `paid by [REDACTED].` |
 | `private_keys` | All from `-----BEGIN RSA PRIVATE KEY-----` to its END marker | `[REDACTED]` |
 | `overflows` | Doubtful text that outgrew the holding limit | `[REDACTED]` |
+| `shaped_tokens` | `bad key ghp_a1B2c3D4e5F6g7H8i9J0.` | `bad key [REDACTED].` |
 
 Text is held back only while it could still turn out to be secret, as `4111 1111` could. [NOTES.md](NOTES.md) has the exact rules, and what they miss.
 
 **Masked JSON may no longer parse.** A bare value such as `null` gets a mask with no quotes, and `{"url":"/a?token=","n":1}` gives `{"url":"/a?token="[REDACTED]":1}`.
+
+### Tokens with a shape
+These are found wherever they stand, even inside other secrets. Token characters are ASCII letters, digits, `_` and `-`.
+- **Prefixed:** a prefix and all the token characters after it, if there are at least 20. The prefix is masked too, and its case matters. Built in are `ghp_`, `gho_`, `ghu_`, `ghs_`, `ghr_`, `github_pat_`, `glpat-`, `sk_live_`, `rk_live_`, `whsec_`, `sk-proj-`, `sk-ant-`, `xoxb-`, `xoxp-` and `AIza`.
+- **JWT:** `eyJ` and all the token characters and dots after it, less any dots at the end, if that leaves at least two dots.
+- **Bearer:** after `Bearer`, in any mix of cases, and one or more blanks, the whole run of token characters and `.~+/=%`, if it's at least 20 long.
+
+A prefix, `eyJ` or `Bearer` doesn't count straight after a letter or digit, unless that ends a colour code, `\n`, `\r`, `\t`, `\u` and four hex digits, or `%` and two. A shape that overlaps one already counted is masked, but isn't counted again.
+
+**A token passes if it has no known shape or is cut too short, and so does its tail if a line break or any other byte splits it.** And a holding limit of a few bytes masks the starts of ordinary words, since they could become tokens.
+
+To add prefixes for your own tokens, run `logmask -prefix acme_ -prefix hvs.`, or in Go:
+
+```go
+m, err := masker.NewWithPrefixes(masker.DefaultHoldLimit, "acme_", "hvs.")
+```
+
+They belong to that masker alone, and last after `Finish`. There may be up to 32. Each is 3 to 32 token characters or dots, and starts with a letter. Otherwise no masker is made, and the error gives the first bad one's place, from 1, but never its text. The command then writes no log, and exits with 2.
 
 ### Values on later lines
 A value that's unfinished on its line, as after `password:`, `password: |`, `"credentials": {` or `pwd: 'one`, goes on through the following lines that are indented further than its field's line. Indent is the number of leading spaces and tabs. Each such line keeps its indent and its line ending, and the rest is masked. Empty and all-blank lines pass, and the first other line ends the value.
@@ -42,24 +61,27 @@ echo 'login password=hunter2 card=4111-1111-1111-1111' | tmp/logmask
 ```
 ```text
 login password=[REDACTED] card=[REDACTED]
-{"passwords":1,"tokens":0,"url_passwords":0,"cards":1,"private_keys":0,"overflows":0}
+{"passwords":1,"tokens":0,"url_passwords":0,"cards":1,"private_keys":0,"overflows":0,"shaped_tokens":0}
 ```
 
 In your own shipper, make one `Masker` from [go/masker](go/masker/masker.go) for each stream. Send what `Feed` returns for each chunk, and what `Finish` returns at the end. `Status` gives the counts at any time, and `Close` frees the memory. [example_test.go](go/masker/example_test.go) is a whole caller to start from.
 
-On one core it masks about 150 MB of ordinary log lines a second, in 64 KiB chunks.
+On one core it masks about 115 MB of ordinary log lines a second, in 64 KiB chunks. Many short added prefixes make it several times slower.
 
 ## What's proved
-[rules/](rules) says which bytes are secret, which are in doubt and what's counted, in terms of the text alone. The library is proved to follow it, and [proved.stet](proved.stet) has what that means for a whole stream. For any input, chunks and limit:
+[rules/](rules) says which bytes are secret, which are in doubt and what's counted, in terms of the text alone. The library is proved to follow it, and [proved.stet](proved.stet) has what that means for a whole stream. For any input, chunks, limit and added prefixes:
 - **Cuts make no difference** to the text or the counts, and nor does the skipping that makes it fast.
 - **All that the rules find is masked,** with one mask for each run of such bytes. Every other byte passes unchanged and in order, unless it's doubtful text that outgrew the limit, which is counted as an overflow. The text doesn't depend on what the masked bytes were, and nothing that has been sent turns out later to be secret.
 - **Cards, passwords in web addresses, private keys and sensitive field names are found exactly as NOTES.md says.** That includes fractions, where a key ends, and colour codes between a name and its `=` or `:`.
+- **Shapes add the bytes of their tokens to what's found, and nothing else.** No part of such a token gets out, however long it is. More prefixes only find more, and neither shapes nor prefixes change the counts of the five other kinds.
+- **Added prefixes are refused exactly when** one is bad or there are more than 32.
 - **An unfinished value's later lines are masked as above,** however many there are, and however deeply such values are nested.
 - **The counts are the rules' counts.** A field's value counts once, under its name's kind, if any of it is found to be secret.
 - **Only doubtful text is held,** from its first byte that isn't masked anyway. Between calls that's no more than the limit, and nothing after a line feed.
 - `Feed` always ends, and no index or sum can panic, short of a counter passing 2^56.
 
 As a check on the rules themselves, it's also proved that these never get out, whatever text is around them:
+- A prefixed token, a JWT, or the token after `Bearer` and a space, if no letter or digit comes before the prefix, `eyJ` or `Bearer`.
 - A card that has no digit after it, and neither a digit nor a digit and a `.` before it.
 - The password in `://user:password@`. Neither part may have whitespace, a control byte or any of `"<>/`, and the user name may not have any of `:[?#`. The password may not start like a port, with digits and then `?` or `#`.
 - A key of any length, from its BEGIN marker to its END marker, if it never has 50 lines in a row with no sign of a key, and no other key is open when it begins. Any BEGIN marker leaves a key open, whatever came before it. And no key is still open after 51 line feeds with no such sign.
@@ -76,6 +98,7 @@ And a name of letters that's sensitive by itself is proved to stay so with other
 
 ## What's only tested
 - The rest of the rules for a field's value: where it ends, which other values are unfinished, escapes, a shell's apostrophes, prefixes such as `b'`, brackets, `Secret {`, headers, `=>`, `Bearer`, colour codes after the `=` or `:`, the rest of a line after 16 open values, and that its doubt ends as early as it can.
+- Which prefixes are built in, and the place that a refusal gives.
 - That following a bracket partway through a value never ends it sooner.
 - That ordinary text is skipped, and that a byte's work doesn't grow with its line, on hostile lines of 8 MiB.
 - The Go package and the command, including use from several goroutines.
