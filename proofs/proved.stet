@@ -189,7 +189,6 @@ proof fn found_in_address(
   address_goes_on(text, user, next)
 
   prove secrets.ruling_without_shapes(text[..next], text[next]).secret_before >= next - at
-  prove is_found_by(text, at, next, prefixes)
 }
 
 proof fn stretch_goes_on(text: [u8], start: Int, end: Int) {
@@ -301,9 +300,7 @@ proof fn found_unless_in_doubt(text: [u8], end: Int, at: Int, prefixes: [Prefix]
   claim is_found(text, at, prefixes)
 
   spec before = text[..end - 1]
-  prove before + [text[end - 1]] == text[..end]
   shapes.was_open(before, text[end - 1], prefixes)
-  prove shape.longest_token(text[..end], prefixes) <= shape.longest_open(text[..end], prefixes)
   if at < end - 1 - shape.doubt(before, prefixes)
       or 0 < end - 1 - at <= shape.longest_token(before, prefixes) {
     found_unless_in_doubt(text, end - 1, at, prefixes)
@@ -317,21 +314,6 @@ proof fn shape_finds_token(text: [u8], at: Int, later: Int, prefixes: [Prefix]) 
   claim if covers(shape.ruling(text[..later], text.get(later) else '\n', prefixes), later, at) {
     is_in_token(text, at, prefixes)
   }
-
-  if later < text.size {
-    prove text[..later] + [text[later]] == text[..later + 1]
-  } else {
-    prove (text + ['\n'])[later] == '\n'
-    prove shape.longest_token(text + ['\n'], prefixes) == 0
-  }
-}
-
-proof fn tokens_stay(text: [u8], prefixes: [Prefix], more: [Prefix]) {
-  require every prefix in prefixes { more.has(prefix) }
-  claim shape.longest_token(text, prefixes) <= shape.longest_token(text, more)
-
-  spec size = shape.longest_token(text, prefixes)
-  prove size == 0 or shape.is_token(text, text.size - size, more)
 }
 
 proof fn other_counts_so_far(text: [u8], limit: Size, prefixes: [Prefix], others: [Prefix]) {

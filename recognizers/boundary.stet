@@ -40,7 +40,6 @@ pub inline fn Boundary.read(edit self, byte: u8, before: ProofOnly<List<u8>>) {
     (old self).has_read(before) or not (byte.is_letter() or byte.is_digit() or byte is '[' | ';')
   claim if is_known { @has_read(before + [byte]) }
 
-  proof if is_known { escape_after_byte(@escape, before, byte) }
   @is_here = not alphanumeric.has(byte)
   if @code is :outside and @escape is :nothing and byte is not '\\' | '%' | colour.escape { return }
 

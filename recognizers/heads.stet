@@ -25,11 +25,7 @@ pub fn Heads.new(prefixes: [Prefix]) -> Heads {
   var heads = Heads {}
   heads.add(bearer.word)
   heads.add(jwt.head)
-  for at, prefix in prefixes {
-    invariant heads.knows_all(prefixes[..at])
-
-    heads.add(prefix)
-  }
+  for prefix in prefixes { heads.add(prefix) }
 
   heads
 }
@@ -38,11 +34,7 @@ fn Heads.add(edit self, word: [u8]) {
   claim @knows(word) and @includes(old self)
 
   size = min(word.size, max_head_size)
-  for at in 0..size {
-    invariant @includes(old self) and every done in 0..at { @has(size, done, word[done] & 31) }
-
-    @sizes[at][word[at] & 31] |= u8(1) << size
-  }
+  for at in 0..size { @sizes[at][word[at] & 31] |= u8(1) << size }
 }
 
 // The first place where a whole head may be, or else the text's size. It can be wrong, as for a
@@ -52,7 +44,6 @@ pub simd fn Heads.find(self, text: [u8]) -> Size {
 
   var at: Size = 0
   while text.size >= block_size + max_head_size and at + max_head_size < text.size {
-    invariant at <= text.size and @are_absent_up_to(text, at)
     decreases text.size - at
 
     at = min(at, text.size - max_head_size - block_size)  // The last block overlaps the one before.
@@ -63,10 +54,7 @@ pub simd fn Heads.find(self, text: [u8]) -> Size {
       prove not has_bit(hits, start - at)
     }
 
-    if hits != 0 {
-      proof @are_absent_before(text, at + hits.trailing_zeros())
-      return at + hits.trailing_zeros()
-    }
+    if hits != 0 { return at + hits.trailing_zeros() }
 
     at += block_size
   }
@@ -74,10 +62,7 @@ pub simd fn Heads.find(self, text: [u8]) -> Size {
   for start in at..text.size - 2 {
     invariant @are_absent_up_to(text, start)
 
-    if @may_be_at(text, start, min(text.size - start, max_head_size)) {
-      proof @are_absent_before(text, start)
-      return start
-    }
+    if @may_be_at(text, start, min(text.size - start, max_head_size)) { return start }
   }
 
   text.size

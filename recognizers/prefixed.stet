@@ -37,9 +37,6 @@ pub fn with_added(added: [[u8]]) -> List<Prefix> {
 
   var prefixes = built_in
   for at, text in added {
-    invariant every done in 0..at { rules.is_prefix(added[done]) }
-    invariant prefixes == built_in_and(added[..at])
-
     prefixes.push(Prefix.of(copy text) else fail Refusal.bad_prefix(at + 1))
   }
 
@@ -77,9 +74,7 @@ pub fn Prefixed.read(edit self, byte: u8, may_start: Bool, before: ProofOnly<Lis
   }
 
   @candidates.retain(candidate => takes(@prefixes[candidate.index], candidate.size, byte))
-  spec kept = @candidates
   if may_start and byte.is_letter() { @add_candidates(byte) }
-  proof if is_known { choice_is_right(old self, kept, @candidates, before, byte) }
 
   if @size > 0 and Shape.prefixed.allows(byte) { @size += 1 } else { @size = 0 }
   spec chosen = self
@@ -93,8 +88,6 @@ fn Prefixed.add_candidates(edit self, byte: u8) {
   claim adds_starts(old @candidates, @candidates, @prefixes, byte)
 
   for index, prefix in @prefixes {
-    invariant adds_starts(old @candidates, @candidates, @prefixes[..index], byte)
-
     if prefix[0] == byte { @candidates.push(Candidate { index }) }
   }
 }
@@ -104,9 +97,7 @@ fn Prefixed.grow_candidates(edit self) -> Sizes {
   claim @has_grown(old self, result, @candidates.size)
 
   var open = @size
-  for at, edit candidate in @candidates {
-    invariant @has_grown(old self, Sizes { whole: @size, open }, at)
-
+  for edit candidate in @candidates {
     candidate.size += 1
     open = max(open, candidate.size)
     if candidate.is_whole(@prefixes) { @size = max(@size, candidate.size) }

@@ -81,9 +81,7 @@ pub fn Shapes.skip(edit self, text: [u8], before: ProofOnly<List<u8>>) {
 
   for at in restart + 1..text.size {
     invariant @has_read(before + text[..at]) and @found == old @found
-    invariant @has_prefixes_of(old self)
 
-    prove before + text[..at] + [text[at]] == before + text[..at + 1]
     _ = @read(text[at], proof_only(before + text[..at]))
   }
 }
@@ -173,11 +171,8 @@ fn Shapes.count(
   if @prefixed.has_new_token_within(@uncounted) { @counted = :prefixed }
   if @uncounted_jwt.read(byte, may_start, before).whole > 0 { @counted = :jwt }
 
-  prove (@counted == :jwt) == any start in from..text.size { rules.is_jwt(text, start) }
   prove (0 < bearer_size <= @uncounted)
-      == any start in from..text.size { rules.is_bearer(text, start) } by {
-    prove bearer_size == 0 or rules.is_bearer(text, text.size - bearer_size)
-  }
+    == any start in from..text.size { rules.is_bearer(text, start) }
 
   if 0 < bearer_size <= @uncounted { @counted = :bearer }
   prove @counted == rules.widest_token(text, from, @prefixes())

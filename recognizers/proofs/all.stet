@@ -54,7 +54,6 @@ proof fn Recognizers.knows_last_doubt(self, before: [u8], text: [u8]) {
 
   if text.last() is some(byte) {
     spec earlier = before + text[..text.size - 1]
-    prove earlier + [byte] == @text
     prove secrets.ruling_without_shapes(earlier, byte).doubt == 0
   }
 }

@@ -33,6 +33,4 @@ pub proof fn after_byte(before: [u8], byte: u8) {
     rules.may_be_bearer(text, start)
       == (rules.may_be_bearer(before, start) and Shape.bearer.allows(byte))
   }
-
-  prove every start in 0..=before.size { text[..start] == before[..start] }
 }

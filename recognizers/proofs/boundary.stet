@@ -20,8 +20,3 @@ spec fn Escape.ends(self, text: [u8]) -> Bool {
     and (lacking == 2) == (rules.ends_in_unicode(text, 2) or rules.ends_in_percent(text, 0))
     and (lacking == 1) == (rules.ends_in_unicode(text, 3) or rules.ends_in_percent(text, 1))
 }
-
-proof fn escape_after_byte(escape: Escape, before: [u8], byte: u8) {
-  require escape.ends(before) or not (byte.is_letter() or byte.is_digit())
-  claim escape.after(byte).ends(before + [byte])
-}

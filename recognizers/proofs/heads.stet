@@ -59,16 +59,4 @@ pub proof fn Heads.cut_short(self, text: [u8], start: Int, word: [u8]) {
   claim text.size - start < size
 
   prove not @fits(text, start, size)
-  prove every byte: u8 { (byte.lower_ascii() & 31) == (byte & 31) }
-}
-
-proof fn Heads.are_absent_before(self, text: [u8], end: Int) {
-  require 0 <= end <= text.size, @are_absent_up_to(text, end)
-  claim @are_absent(text[..end])
-
-  prove every at in 0..end {
-    every size in 3..=max_head_size {
-      not @fits(text, at, size) and not @fits(text[..end], at, size)
-    }
-  }
 }

@@ -20,6 +20,4 @@ pub proof fn after_byte(before: [u8], byte: u8) {
           Shape.jwt.allows(byte)
         })
   }
-
-  prove every start in 0..=before.size { text[..start] == before[..start] }
 }

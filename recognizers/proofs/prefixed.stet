@@ -48,8 +48,6 @@ pub proof fn after_byte(before: [u8], byte: u8, prefixes: [Prefix]) {
           })
     }
   }
-
-  prove every start in 0..=before.size { text[..start] == before[..start] }
 }
 
 // Whether `after` has those of `before`, and a new one for each prefix that starts with the byte.
@@ -65,35 +63,6 @@ spec fn adds_starts(before: [Candidate], after: [Candidate], prefixes: [Prefix],
         any each in after { each.index == index and each.size == 0 }
       }
     }
-}
-
-proof fn choice_is_right(
-  earlier: Prefixed,
-  kept: [Candidate],
-  chosen: [Candidate],
-  before: [u8],
-  byte: u8,
-) {
-  spec prefixes = earlier.prefixes
-
-  require are_candidates(earlier.candidates, prefixes, before, 0)
-  require kept == earlier.candidates.filter(each => takes(prefixes[each.index], each.size, byte))
-  require if rules.may_start_after(before) and byte.is_letter() {
-    adds_starts(kept, chosen, prefixes, byte)
-  } else {
-    chosen == kept
-  }
-
-  claim are_candidates(chosen, prefixes, before + [byte], 1)
-
-  after_byte(before, byte, prefixes)
-  prove every each in kept {
-    is_candidate(before + [byte], before.size - each.size, prefixes, each.index)
-  }
-
-  prove every each in earlier.candidates {
-    if takes(prefixes[each.index], each.size, byte) { chosen.has(each) }
-  }
 }
 
 // Whether the first `count` candidates are a byte longer than they were, and `sizes` takes them in.
@@ -146,11 +115,6 @@ proof fn sizes_are_right(
   claim is_longest(sizes.whole, 0, text.size, start => rules.is_prefixed(text, start, prefixes))
   claim is_longest(sizes.open, 0, text.size, start => rules.may_be_prefixed(text, start, prefixes))
 
-  prove are_candidates(grown.candidates, prefixes, text, 0)
-  prove chosen.size == 0 or rules.is_prefixed(text, text.size - chosen.size, prefixes) by {
-    after_byte(before, byte, prefixes)
-  }
-
   // What's too long to be a candidate was a token already.
   prove every index in 0..prefixes.size {
     every start in 0..text.size - chosen.size {
@@ -158,8 +122,6 @@ proof fn sizes_are_right(
         is_candidate(text, start, prefixes, index)
       }
     }
-  } by {
-    after_byte(before, byte, prefixes)
   }
 }
 
@@ -174,19 +136,6 @@ pub proof fn Prefixed.knows_new_tokens(self, before: [u8], byte: u8, size: Size)
 
   claim @has_new_token_within(size)
     == any start in text.size - size..text.size { rules.is_prefixed(text, start, @prefixes) }
-
-  after_byte(before, byte, @prefixes)
-  prove every each in @candidates {
-    if each.is_whole(@prefixes) { rules.is_prefixed(text, text.size - each.size, @prefixes) }
-  }
-
-  prove every index in 0..@prefixes.size {
-    every start in text.size - size..text.size {
-      if rules.fits_prefix(text, start, @prefixes[index]) {
-        is_candidate(text, start, @prefixes, index)
-      }
-    }
-  }
 }
 
 // The built-in prefixes, and then these.
