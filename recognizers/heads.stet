@@ -11,6 +11,8 @@ import ./prefixed { Prefix }
 // Enough to tell "github_pat_" from "github.com".
 pub const max_head_size = 7
 
+// This many of a head's bytes rule out most blocks.
+const glance_size = 4
 const block_size = 32
 
 pub type Heads {
@@ -37,6 +39,12 @@ fn Heads.add(edit self, word: [u8]) {
   for at in 0..size { @sizes[at][word[at] & 31] |= u8(1) << size }
 }
 
+pub fn Heads.may_begin_with(self, byte: u8) -> Bool {
+  claim result or every size in 3..=max_head_size { not @has(size, 0, byte & 31) }
+
+  @sizes[0][byte & 31] != 0
+}
+
 // The first place where a whole head may be, or else the text's size. It can be wrong, as for a
 // mix of two heads of one size, but that only ends a skip early.
 pub simd fn Heads.find(self, text: [u8]) -> Size {
@@ -47,14 +55,10 @@ pub simd fn Heads.find(self, text: [u8]) -> Size {
     decreases text.size - at
 
     at = min(at, text.size - max_head_size - block_size)  // The last block overlaps the one before.
-    hits = masks.bitmask_x32(lane => @may_be_at(text, at + lane, max_head_size))
-    prove every start in at..at + hits.trailing_zeros() {
-      every size in 3..=max_head_size { not @fits(text, start, size) }
-    } by {
-      prove not has_bit(hits, start - at)
+    if @find_in_block(text, at, glance_size) < block_size {
+      lane = @find_in_block(text, at, max_head_size)
+      if lane < block_size { return at + lane }
     }
-
-    if hits != 0 { return at + hits.trailing_zeros() }
 
     at += block_size
   }
@@ -62,19 +66,37 @@ pub simd fn Heads.find(self, text: [u8]) -> Size {
   for start in at..text.size - 2 {
     invariant @are_absent_up_to(text, start)
 
-    if @may_be_at(text, start, min(text.size - start, max_head_size)) { return start }
+    room = min(text.size - start, max_head_size)
+    if @may_be_at(text, start, room, 3) and @may_be_at(text, start, room, room) { return start }
   }
 
   text.size
 }
 
+// The same for one block, going by each head's first `depth` bytes.
+inline fn Heads.find_in_block(self, text: [u8], at: Size, depth: Size) -> Size {
+  require depth <= max_head_size, at + block_size + max_head_size <= text.size
+  claim result <= block_size and every start in at..at + result {
+    every size in 3..=max_head_size { not @fits(text, start, size) }
+  }
+
+  hits = masks.bitmask_x32(lane => @may_be_at(text, at + lane, max_head_size, depth))
+  prove every start in at..at + hits.trailing_zeros() {
+    every size in 3..=max_head_size { not @fits(text, start, size) }
+  } by {
+    prove not has_bit(hits, start - at)
+  }
+
+  hits.trailing_zeros()
+}
+
 // Whether a head of at most `room` bytes may be there. It has no branches, so it runs in vectors.
-inline fn Heads.may_be_at(self, text: [u8], start: Size, room: Size) -> Bool {
-  require room <= max_head_size, start + room <= text.size
+inline fn Heads.may_be_at(self, text: [u8], start: Size, room: Size, depth: Size) -> Bool {
+  require depth <= room <= max_head_size, start + room <= text.size
   claim result or every size in 3..=room { not @fits(text, start, size) }
 
   var sizes = sizes_up_to(room)
-  for at in 0..room {
+  for at in 0..depth {
     invariant every size in 3..=room { has_bit(sizes, size) or not @fits(text, start, size) }
 
     sizes &= @sizes[at][text[start + at] & 31] | sizes_up_to(at)
