@@ -304,8 +304,6 @@ proof fn found_unless_in_doubt(text: [u8], end: Int, at: Int, prefixes: [Prefix]
   if at < end - 1 - shape.doubt(before, prefixes)
       or 0 < end - 1 - at <= shape.longest_token(before, prefixes) {
     found_unless_in_doubt(text, end - 1, at, prefixes)
-  } else {
-    prove is_found_by(text, at, end - 1, prefixes)
   }
 }
 

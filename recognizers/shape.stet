@@ -81,11 +81,7 @@ pub fn Shapes.skip(edit self, text: [u8], before: ProofOnly<List<u8>>) {
     @boundary.read(text[restart], proof_only(before + text[..restart]))
   }
 
-  for at in restart + 1..text.size {
-    invariant @has_read(before + text[..at]) and @found == old @found
-
-    _ = @read(text[at], proof_only(before + text[..at]))
-  }
+  for at in restart + 1..text.size { _ = @read(text[at], proof_only(before + text[..at])) }
 }
 
 // Whether the byte can't continue a head, an escape or a colour code.

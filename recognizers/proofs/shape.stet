@@ -202,6 +202,5 @@ proof fn rests_after_restart(heads: Heads, before: [u8], text: [u8], at: Int, pr
   prove every start in before.size..whole.size { not rules.is_open(whole, start, prefixes) } by {
     heads.stay_absent(text, 0, at + 1)
     start_is_short(heads, before, text[..at + 1], start, prefixes)
-    prove whole[whole.size - 1] == text[at]
   }
 }
