@@ -62,7 +62,7 @@ test "clean bytes that pass in one go separate two masks, unless there are none"
 test "bytes that pass in one go may end in doubt" {
   var hold = Hold(2)
   expect play(edit hold, "123") == mask
-  hold.finish(0)
+  hold.finish(Report {})
   hold.pass("abc", 1)
   expect play(edit hold, "4") == "ab" and hold.size() == 2
   expect play(edit hold, "d") == "c4d"
@@ -73,6 +73,24 @@ test "bytes that pass in one go may end in doubt" {
 test "finishing releases what was in doubt" {
   var hold = Hold(9)
   expect play(edit hold, "a12") == "a"
-  hold.finish(0)
+  hold.finish(Report {})
   expect hold.send() == "12".bytes and hold.size() == 0
+}
+
+test "a secret's spared bytes pass, unless something else masks them" {
+  (limit, secret_before, expected) =
+    each((9, 0, "a{mask}45b"), (9, 1, "a{mask}4{mask}b"), (9, 5, "a{mask}b"), (4, 0, "a{mask}b"))
+  var hold = Hold(limit)
+  start = play(edit hold, "a12345")
+  hold.push('b', Report { secret_before, partly_secret_before: 5, spared: 2 })
+  expect start + play(edit hold, "") == expected
+}
+
+test "spared bytes are held while they're still in doubt" {
+  var hold = Hold(9)
+  expect play(edit hold, "1234") == ""
+  hold.push('5', Report { partly_secret_before: 4, spared: 2, doubt: 5 })
+  expect play(edit hold, "") == mask and hold.size() == 3
+  hold.finish(Report { partly_secret_before: 5, spared: 2 })
+  expect play(edit hold, "") == "45"
 }

@@ -68,10 +68,10 @@ pub fn Recognizers.read(edit self, byte: u8) -> Report {
     .merged(@shapes.read(byte, before))
 }
 
-// Ends the stream, and returns how many of its last bytes that shows to be secret.
-pub fn Recognizers.finish(edit self) -> Size {
-  claim result <= (old self).doubt() and @doubt() == 0
-  claim result == secrets.ruling(old @text, '\n', @prefixes()).secret_before and @text == []
+// Ends the stream, and reports which of its last bytes that shows to be secret.
+pub fn Recognizers.finish(edit self) -> Report {
+  claim result.finds_within((old self).doubt()) and @doubt() == 0
+  claim result.as_ruling() == secrets.ruling(old @text, '\n', @prefixes()) and @text == []
   claim @tally() == (old self).tally().after(old @text, '\n', @prefixes())
   claim @shapes.has_prefixes_of(old @shapes)
 
@@ -87,7 +87,7 @@ pub fn Recognizers.finish(edit self) -> Size {
   @fields.finish(before)
   @keys.finish()
   @text = proof_only([])
-  report.secret_before
+  report
 }
 
 // Reads the start of a text for as long as no secret can begin, and returns how many bytes that is.

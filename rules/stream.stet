@@ -38,7 +38,7 @@ pub spec fn Progress.after_byte(self, byte: u8) -> Progress {
 pub spec fn Progress.finished(self) -> Progress {
   Progress {
     prefixes: @prefixes,
-    marks: @marks.finished(secrets.ruling(@text, '\n', @prefixes).secret_before),
+    marks: @marks.finished(secrets.ruling(@text, '\n', @prefixes)),
     tally: @tally.after(@text, '\n', @prefixes),
   }
 }
