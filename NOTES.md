@@ -61,7 +61,7 @@ Where text can be read two ways, these lean toward masking more.
 - A run of digits that comes straight after a digit and a `.` never starts a card, so the card in `v1.4111111111111111` passes. A later run may start one, and a card may be followed by a `.` and digits. Nothing else around it matters, so digits in a hex id are sometimes masked.
 
 **A card's last four digits**
-- Each of several overlapping cards is masked up to its own last four, whether or not it's counted. So `4242 4242 4242 4242 4242` gives `█4242`. A number after a card can make a longer card by chance: `4012888888881881 17` gives `█81 17`.
+- Each of several overlapping cards is masked up to its own last four, whether or not it's counted. So `4242 4242 4242 4242 4242` gives `█4242`. A number after a card can make a longer card by chance: `4012888888881881 18` gives `█81 18`.
 - The setting doesn't change what's in doubt, and a card is in doubt until the byte after it. So one that outgrows the limit is masked whole. The longest card takes 23 bytes.
 - The four digits are held while their card could grow or they could be part of another, and count toward the limit. So there can be overflows that there wouldn't be with the setting off.
 

@@ -77,7 +77,14 @@ export fn Masker.with_prefixes(hold_limit: Size, added: [[u8]]) -> Masker fails 
       and result.progress() == Progress.new(hold_limit, prefixed.built_in_and(added))
   }
 
-  Masker { recognizers: Recognizers(prefixed.with_added(added)), hold: Hold(hold_limit) }
+  Masker.with_options(hold_limit, added, shows_last_four: false)
+}
+
+// Makes a masker with any added prefixes, which can also leave a card's last four digits unmasked.
+export fn Masker.with_options(hold_limit: Size, added: [[u8]], shows_last_four: Bool) -> Masker
+    fails Refusal {
+  recognizers = Recognizers(prefixed.with_added(added), shows_last_four)
+  Masker { recognizers, hold: Hold(hold_limit) }
 }
 
 // Whether `after` is `before` and then the bytes of `chunk`, with no secret's mark taken away.

@@ -19,7 +19,7 @@ pub const max_skipped_doubt = card.min_digits
 pub type Recognizers {
   pub readonly fields: Fields = Fields(),
   pub readonly urls: Urls = Urls(),
-  pub readonly cards: Cards = Cards(),
+  pub readonly cards: Cards,
   pub readonly keys: Keys = Keys(),
   pub readonly shapes: Shapes,
   // All that has been read since the stream began, or was last finished.
@@ -28,11 +28,11 @@ pub type Recognizers {
   claim @fields.has_read(@text) and @urls.has_read(@text)
   claim @cards.has_read(@text) and @keys.has_read(@text) and @shapes.has_read(@text)
 
-pub fn Recognizers.new(take prefixes: List<Prefix>) -> Recognizers {
+pub fn Recognizers.new(take prefixes: List<Prefix>, shows_last_four: Bool = false) -> Recognizers {
   claim result.text == [] and result.tally() == Tally {} and result.doubt() == 0
   claim result.prefixes() == prefixes
 
-  Recognizers { shapes: Shapes(prefixes) }
+  Recognizers { cards: Cards(shows_last_four), shapes: Shapes(prefixes) }
 }
 
 pub spec fn Recognizers.prefixes(self) -> [Prefix] { @shapes.prefixes() }

@@ -52,6 +52,7 @@ fn Candidate.add_digit(edit self, digit: Digit) {
 }
 
 pub type Cards {
+  pub readonly shows_last_four: Bool,
   pub readonly found: Int = 0,
   pub readonly doubt: Size = 0,
   // Any group may start a card, as the second does in "1234 4111 1111 1111 1111". Oldest first.
@@ -62,7 +63,7 @@ pub type Cards {
 }
   claim every candidate in @candidates { candidate.size <= @doubt }
 
-pub fn Cards.new() -> Cards { Cards {} }
+pub fn Cards.new(shows_last_four: Bool) -> Cards { Cards { shows_last_four } }
 
 pub fn Cards.is_at_rest(self) -> Bool { @group_size == 0 and @candidates.is_empty() }
 
@@ -105,16 +106,24 @@ pub fn Cards.read(edit self, byte: u8, before: ProofOnly<List<u8>>) -> Report {
   }
 
   proof after_byte(before, byte)
-  var secret_before: Size = 0
+  var report = Report {}
   if byte.is_digit() {
     @add_digit(Int(byte) - '0', before)
   } else {
-    if @group_size > 0 { secret_before = @count_card(before) }
+    if @group_size > 0 { report = @report_card(@count_card(before)) }
     @end_group(byte, before)
   }
 
   @doubt = grow(edit @candidates, proof_only(before + [byte]))
-  Report { secret_before, doubt: @doubt }
+  Report { ..report, doubt: @doubt }
+}
+
+// Says what's secret of a card that ends with this group. A size of 0 means that there's none.
+fn Cards.report_card(self, size: Size) -> Report {
+  if size == 0 or not @shows_last_four { return Report { secret_before: size } }
+
+  // Only the last group may be short, so at most one space or hyphen is among the four digits.
+  Report { partly_secret_before: size, spared: if @group_size >= 4 { 4 } else { 5 } }
 }
 
 fn Cards.add_digit(edit self, digit: Digit, before: ProofOnly<List<u8>>) {

@@ -3,8 +3,20 @@ import ../masker { Counts, Masker, default_hold_limit }
 pub data Outcome { text: List<u8>, counts: Counts }
 
 // Runs a whole stream through a new masker, in the given chunks.
-pub fn run(chunks: [[u8]], limit: Size = default_hold_limit, added: [[u8]] = []) -> Outcome {
-  var masker = if added.is_empty() { Masker(limit) } else { Masker.with_prefixes(limit, added) }
+pub fn run(
+  chunks: [[u8]],
+  limit: Size = default_hold_limit,
+  added: [[u8]] = [],
+  shows_last_four: Bool = false,
+) -> Outcome {
+  var masker = if shows_last_four {
+    Masker.with_options(limit, added, shows_last_four)
+  } else if added.is_empty() {
+    Masker(limit)
+  } else {
+    Masker.with_prefixes(limit, added)
+  }
+
   var text = List<u8>()
   for chunk in chunks {
     text.append(masker.feed(chunk))
