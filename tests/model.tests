@@ -14,6 +14,16 @@ pub fn finds(text: [u8], added: [[u8]]) -> List<Find> {
     + shapes(text, added).map(shape => shape.find)
 }
 
+// Each card ends just before the first of its last four digits. Other finds are as they were.
+pub fn without_last_four(text: [u8], finds: [Find]) -> List<Find> {
+  finds.map(find => {
+    if find.kind != :card { return find }
+    places =
+      List.filled_by(find.end - find.start, at => find.start + at).filter(at => text[at].is_digit())
+    Find { ..find, end: places[places.size - 4] }
+  })
+}
+
 pub fn masked(text: [u8], finds: [Find]) -> List<u8> {
   var is_secret = List.filled(text.size, false), out = List<u8>()
   for find in finds {
@@ -73,7 +83,7 @@ fn cards(text: [u8]) -> List<Find> {
   found
 }
 
-fn is_card(written: [u8]) -> Bool {
+pub fn is_card(written: [u8]) -> Bool {
   spaced = written.replace("-", " ")
   groups = spaced.split(' ').list()
   if not groups.all(group => group.size > 0 and group.all(byte => byte.is_digit())) { return false }

@@ -126,7 +126,13 @@ fn any_stream(edit rng: random.Rng) -> List<u8> {
   text
 }
 
-fn run_in_chunks(text: [u8], limit: Size, edit rng: random.Rng, added: [[u8]] = []) -> Outcome {
+fn run_in_chunks(
+  text: [u8],
+  limit: Size,
+  edit rng: random.Rng,
+  added: [[u8]] = [],
+  shows_last_four: Bool = false,
+) -> Outcome {
   var chunks = List<[u8]>(), at = 0
   while at < text.size {
     end = min(at + rng.below(12), text.size)
@@ -134,10 +140,10 @@ fn run_in_chunks(text: [u8], limit: Size, edit rng: random.Rng, added: [[u8]] = 
     at = end
   }
 
-  run(chunks, limit, added)
+  run(chunks, limit, added, shows_last_four)
 }
 
-fn modeled(text: [u8], added: [[u8]] = []) -> Outcome {
+fn modeled(text: [u8], added: [[u8]] = [], shows_last_four: Bool = false) -> Outcome {
   finds = model.finds(text, added)
   counts = Counts {
     passwords: model.count(finds, :password),
@@ -148,7 +154,8 @@ fn modeled(text: [u8], added: [[u8]] = []) -> Outcome {
     shaped_tokens: model.count_shapes(text, added),
   }
 
-  Outcome { text: model.masked(text, finds), counts }
+  hidden = if shows_last_four { model.without_last_four(text, finds) } else { finds }
+  Outcome { text: model.masked(text, hidden), counts }
 }
 
 const streams_per_seed = 25
@@ -455,5 +462,62 @@ test "no part of a planted token gets out, whatever is around it and whatever th
     text = concat([around, lead, token, around])
     out = run_in_chunks(text, rng.below(40), edit rng, ["Z.Q".bytes]).text
     expect (text, out.count(byte => byte is 'Z' | 'Q')) == (text, 0)
+  }
+}
+
+// A number of 13 to 19 digits with a valid check digit, in groups of any size that a card may have.
+fn any_card(edit rng: random.Rng) -> Text {
+  size = 13 + rng.below(7)
+  var card = drawn_from("3456", 1, edit rng), group = 1
+  for digit in 1..size {
+    if group >= 4 and rng.below(2) == 0 {
+      (card, group) = (card + drawn_from(" -", 1, edit rng), 0)
+    }
+
+    if digit < size - 1 { card.add(drawn_from("0123456789", 1, edit rng)) }
+    group += 1
+  }
+
+  List.filled_by(10, check => "{card}{check}").first_where(whole => model.is_card(whole))
+    else panic("one of ten check digits is valid")
+}
+
+// Cards that touch and overlap one another, and stand inside and beside other secrets.
+fn any_stream_of_cards(edit rng: random.Rng) -> List<u8> {
+  neighbours = " |-|,|\n| 18| 4242|pwd=|a://u:|@|ghp_|Z.Q|Bearer |eyJ-|.a|abcd".split('|').list()
+  var text = List<u8>()
+  for _ in 0..rng.below(12) {
+    match rng.below(8) {
+      0 => text.append(any_stream(edit rng))
+      1..=3 => text.extend(any_card(edit rng) + drawn_from(" -", rng.below(2), edit rng))
+      else => text.extend(neighbours[rng.below(neighbours.size)])
+    }
+  }
+
+  text
+}
+
+test "with the last four digits shown or not, the text and the counts are the model's" (seed: Int) {
+  var rng = random.new(seed)
+  added = ["Z.Q".bytes]
+  for _ in 0..streams_per_seed {
+    (text, shows_last_four) = (any_stream_of_cards(edit rng), rng.below(4) > 0)
+    actual = run_in_chunks(text, 4096, edit rng, added, shows_last_four)
+    expect (text, actual) == (text, modeled(text, added, shows_last_four))
+  }
+}
+
+test "under a small limit, showing the last four digits only masks more than the model" (
+  seed: Int,
+) {
+  var rng = random.new(seed)
+  for _ in 0..streams_per_seed {
+    (text, limit) = (any_stream_of_cards(edit rng), rng.below(32))
+    actual = run([text[..]], limit, shows_last_four: true)
+    expected = modeled(text, shows_last_four: true)
+    expect run_in_chunks(text, limit, edit rng, shows_last_four: true) == actual
+    expect Counts { ..actual.counts, overflows: 0 } == expected.counts
+    expect shows_no_more_than(actual.text, expected.text)
+    expect actual.counts.overflows > 0 or actual.text == expected.text
   }
 }
