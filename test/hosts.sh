@@ -37,6 +37,11 @@ body=a1B2c3D4e5F6g7H8i9J0
 echo "acme_$body hvs.$body" | tmp/logmask -prefix acme_ -prefix hvs. > tmp/sent 2> tmp/counts
 test "$(cat tmp/sent)" = '[REDACTED] [REDACTED]'
 
+printf 'acme_%s paid by 4012 8888 8888 1881' "$body" |
+  tmp/logmask -last4 -hold 30 -prefix acme_ > tmp/sent 2> tmp/counts
+test "$(cat tmp/sent)" = '[REDACTED] paid by [REDACTED]1881'
+grep -q '"cards":1' tmp/counts
+
 # A refused prefix is named by its place alone, and no log is written.
 status=0
 echo ok | tmp/logmask -prefix acme_ -prefix "acme_$body$body" > tmp/sent 2> tmp/error || status=$?

@@ -65,6 +65,24 @@ func TestHostileLines(t *testing.T) {
 	}
 }
 
+func TestLastFourOnLongLines(t *testing.T) {
+	const cards = 8 << 20 / 20
+	each := func(piece string) string { return strings.Repeat(piece, cards) }
+	for name, c := range map[string]struct{ text, want string }{
+		"apart":        {each("4012-8888-8888-1881,"), each("[REDACTED]1881,")},
+		"overlapping":  {each("4242-4242-4242-4242 "), "[REDACTED]4242 "},
+		"in held text": {"a://b:x" + each("4012-8888-8888-1881,"), "a://b:x" + each("[REDACTED]1881,")},
+	} {
+		t.Run(name, func(t *testing.T) {
+			t.Parallel()
+			m := must(NewWithOptions(len(c.text), Options{ShowLastFour: true}))
+			if text, counts := maskWith(m, c.text); text != c.want || counts != (Counts{Cards: cards}) {
+				t.Errorf("got %.60q and %+v", text, counts)
+			}
+		})
+	}
+}
+
 func TestLargeLogInAnyChunks(t *testing.T) {
 	log := sampleLog(8 << 20)
 	whole, counts := mask(DefaultHoldLimit, string(log))

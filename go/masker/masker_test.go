@@ -24,7 +24,11 @@ func must[T any](value T, err error) T {
 }
 
 func mask(limit int, chunks ...string) (string, Counts) {
-	m := must(New(limit))
+	return maskWith(must(New(limit)), chunks...)
+}
+
+// maskWith runs a whole stream through m, and closes it.
+func maskWith(m *Masker, chunks ...string) (string, Counts) {
 	defer m.Close()
 	var text []byte
 	for _, chunk := range chunks {
@@ -106,6 +110,28 @@ func TestAddedPrefixesBelongToOneMasker(t *testing.T) {
 			}
 			if counts := must(m.Status()).Counts; counts != (Counts{ShapedTokens: 500}) {
 				t.Errorf("with %s, counted %+v", prefix, counts)
+			}
+		}()
+	}
+	group.Wait()
+}
+
+func TestShowingLastFourBelongsToOneMasker(t *testing.T) {
+	var group sync.WaitGroup
+	for show, want := range map[bool]string{true: "[REDACTED] card [REDACTED]1881", false: "[REDACTED] card [REDACTED]"} {
+		group.Add(1)
+		go func() {
+			defer group.Done()
+			m := must(NewWithOptions(DefaultHoldLimit, Options{Prefixes: []string{"acme_"}, ShowLastFour: show}))
+			defer m.Close()
+			for range 500 {
+				start := must(m.Feed([]byte(" acme_" + tokenBody + " card 4012888888881881")))
+				if text := string(start) + string(must(m.Finish())); text != " "+want {
+					t.Errorf("with %t, got %q", show, text)
+				}
+			}
+			if counts := must(m.Status()).Counts; counts != (Counts{Cards: 500, ShapedTokens: 500}) {
+				t.Errorf("with %t, counted %+v", show, counts)
 			}
 		}()
 	}

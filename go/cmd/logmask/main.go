@@ -15,19 +15,20 @@ import (
 
 func main() {
 	holdLimit := flag.Int("hold", masker.DefaultHoldLimit, "the most doubtful `bytes` to hold back")
-	var prefixes []string
+	var options masker.Options
+	flag.BoolVar(&options.ShowLastFour, "last4", false, "show each card's last four digits")
 	// They aren't checked here, since flag's error would print a bad one, which may be a pasted token.
 	flag.Func("prefix", "also mask tokens that start with this `text` (may be repeated)", func(prefix string) error {
-		prefixes = append(prefixes, prefix)
+		options.Prefixes = append(options.Prefixes, prefix)
 		return nil
 	})
 	flag.Parse()
 	if flag.NArg() > 0 {
-		fmt.Fprintln(os.Stderr, "usage: logmask [-hold bytes] [-prefix text]... < log")
+		fmt.Fprintln(os.Stderr, "usage: logmask [-hold bytes] [-last4] [-prefix text]... < log")
 		os.Exit(2)
 	}
 
-	counts, err := ship(os.Stdout, os.Stdin, *holdLimit, prefixes...)
+	counts, err := ship(os.Stdout, os.Stdin, *holdLimit, options)
 	if err == nil {
 		err = json.NewEncoder(os.Stderr).Encode(counts)
 	}
@@ -42,8 +43,8 @@ func main() {
 
 // ship sends each chunk's text as soon as it's ready. If reading fails, what's still in doubt is
 // dropped, since it may be the first half of a secret.
-func ship(destination io.Writer, source io.Reader, holdLimit int, prefixes ...string) (masker.Counts, error) {
-	m, err := masker.NewWithPrefixes(holdLimit, prefixes...)
+func ship(destination io.Writer, source io.Reader, holdLimit int, options masker.Options) (masker.Counts, error) {
+	m, err := masker.NewWithOptions(holdLimit, options)
 	if err != nil {
 		return masker.Counts{}, err
 	}

@@ -16,7 +16,7 @@ func TestShipsWhateverTheReadsReturn(t *testing.T) {
 		"data with the EOF":  iotest.DataErrReader,
 	} {
 		var sent strings.Builder
-		counts, err := ship(&sent, wrap(strings.NewReader("a 4111111111111111\nb 42")), 64)
+		counts, err := ship(&sent, wrap(strings.NewReader("a 4111111111111111\nb 42")), 64, masker.Options{})
 		if err != nil || sent.String() != "a [REDACTED]\nb 42" || counts != (masker.Counts{Cards: 1}) {
 			t.Errorf("%s: got %q, %+v and %v", name, sent.String(), counts, err)
 		}
@@ -26,7 +26,7 @@ func TestShipsWhateverTheReadsReturn(t *testing.T) {
 func TestFailedReadReleasesNothingInDoubt(t *testing.T) {
 	broken := errors.New("broken")
 	var sent strings.Builder
-	_, err := ship(&sent, io.MultiReader(strings.NewReader("a 4111 1111"), iotest.ErrReader(broken)), 64)
+	_, err := ship(&sent, io.MultiReader(strings.NewReader("a 4111 1111"), iotest.ErrReader(broken)), 64, masker.Options{})
 	if err != broken || sent.String() != "a " {
 		t.Errorf("got %q and %v", sent.String(), err)
 	}
@@ -35,7 +35,7 @@ func TestFailedReadReleasesNothingInDoubt(t *testing.T) {
 func TestFailedWriteIsReported(t *testing.T) {
 	reader, writer := io.Pipe()
 	reader.Close()
-	if _, err := ship(writer, strings.NewReader("a\n"), 64); err != io.ErrClosedPipe {
+	if _, err := ship(writer, strings.NewReader("a\n"), 64, masker.Options{}); err != io.ErrClosedPipe {
 		t.Errorf("got %v", err)
 	}
 }
