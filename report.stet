@@ -13,7 +13,7 @@ pub data Report {
 
 // A byte is secret, or in doubt, if either report says so, even if the other spares it. Only one of
 // them may have a secret that's partly shown.
-pub fn Report.merged(self, other: Report) -> Report {
+pub inline fn Report.merged(self, other: Report) -> Report {
   Report {
     is_secret: @is_secret or other.is_secret,
     secret_before: max(@secret_before, other.secret_before),

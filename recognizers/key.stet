@@ -95,7 +95,7 @@ pub fn may_start(text: [u8], at: Size) -> Bool { text.get(at + 1) is none | some
 pub fn settled_start(text: [u8]) -> [u8] { text[..text.size - Int(text.last() == '-')] }
 
 // `before` is all that has been read so far. Only the proofs look at it.
-pub fn Keys.read(edit self, byte: u8, before: ProofOnly<List<u8>>) -> Report {
+pub inline fn Keys.read(edit self, byte: u8, before: ProofOnly<List<u8>>) -> Report {
   claim result.follows(old @doubt, byte) and @doubt == result.doubt
   claim if (old self).has_read(before) {
     @has_read(before + [byte])
