@@ -13,7 +13,7 @@ import ./recognizers/all { Recognizers, max_skipped_doubt }
 import ./recognizers/prefixed { Refusal }
 import ./rules/key
 import ./rules/marks { Marks, marked_last, waiting }
-import ./rules/secrets { Tally }
+import ./rules/secrets { Options, Tally }
 import ./rules/shape
 import ./rules/stream { Progress }
 
@@ -51,7 +51,7 @@ pub type Masker { recognizers: Recognizers, hold: Hold }
 // What has been marked and counted so far.
 pub spec fn Masker.progress(self) -> Progress {
   Progress {
-    prefixes: @recognizers.prefixes(),
+    options: @recognizers.options(),
     text: @recognizers.text,
     marks: @hold.marks(),
     tally: @recognizers.tally(),
@@ -64,7 +64,7 @@ pub spec fn Masker.sent(self) -> [u8] { @hold.sent() }
 // Makes a masker that never holds back more than `hold_limit` bytes of the stream.
 export fn Masker.new(hold_limit: Size) -> Masker {
   claim result.hold.limit == hold_limit and result.hold.stream() == [] and result.hold.sent() == []
-  claim result.progress() == Progress.new(hold_limit, prefixed.built_in)
+  claim result.progress() == Progress.new(hold_limit, Options { prefixes: prefixed.built_in })
 
   Masker { recognizers: Recognizers(prefixed.built_in), hold: Hold(hold_limit) }
 }
@@ -74,7 +74,8 @@ export fn Masker.with_prefixes(hold_limit: Size, added: [[u8]]) -> Masker fails 
   claim succeeds == shape.may_be_added(added)
   claim if succeeds {
     result.sent() == []
-      and result.progress() == Progress.new(hold_limit, prefixed.built_in_and(added))
+      and result.progress()
+        == Progress.new(hold_limit, Options { prefixes: prefixed.built_in_and(added) })
   }
 
   Masker.with_options(hold_limit, added, shows_last_four: false)
@@ -83,6 +84,12 @@ export fn Masker.with_prefixes(hold_limit: Size, added: [[u8]]) -> Masker fails 
 // Makes a masker with any added prefixes, which can also leave a card's last four digits unmasked.
 export fn Masker.with_options(hold_limit: Size, added: [[u8]], shows_last_four: Bool) -> Masker
     fails Refusal {
+  spec options = Options { prefixes: prefixed.built_in_and(added), shows_last_four }
+  claim succeeds == shape.may_be_added(added)
+  claim if succeeds {
+    result.sent() == [] and result.progress() == Progress.new(hold_limit, options)
+  }
+
   recognizers = Recognizers(prefixed.with_added(added), shows_last_four)
   Masker { recognizers, hold: Hold(hold_limit) }
 }

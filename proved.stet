@@ -13,105 +13,128 @@ import ./rules/card
 import ./rules/field_name { field_after }
 import ./rules/indent { ends_in_indent, is_white, last_indent }
 import ./rules/key
-import ./rules/secrets { Tally }
+import ./rules/secrets { Options, Tally }
 import ./rules/shape
 import ./rules/stream { Progress }
 import ./rules/url
 
-pub spec fn outcome(text: [u8], limit: Int, prefixes: [Prefix]) -> Progress {
-  Progress.new(limit, prefixes).after(text).finished()
+pub spec fn outcome(text: [u8], limit: Int, options: Options) -> Progress {
+  Progress.new(limit, options).after(text).finished()
 }
 
 // Where the chunks are cut makes no difference to the text or the counts.
-pub fn mask_in_chunks(text: [u8], sizes: [Size], limit: Size, added: [[u8]]) -> (List<u8>, Counts) {
+pub fn mask_in_chunks(
+  text: [u8],
+  sizes: [Size],
+  limit: Size,
+  added: [[u8]],
+  shows_last_four: Bool,
+) -> (List<u8>, Counts) {
+  spec options = Options { prefixes: prefixed.built_in_and(added), shows_last_four }
   claim succeeds == shape.may_be_added(added)
   claim if succeeds {
-    result.0 == masked(outcome(text, limit, prefixed.built_in_and(added)).marks.stream)
-      and result.1.are_those_of(outcome(text, limit, prefixed.built_in_and(added)))
+    result.0 == masked(outcome(text, limit, options).marks.stream)
+      and result.1.are_those_of(outcome(text, limit, options))
   }
 
-  var masker = if added.is_empty() { Masker(limit) } else { Masker.with_prefixes(limit, added) }
+  var masker = if shows_last_four {
+    Masker.with_options(limit, added, shows_last_four)
+  } else if added.is_empty() {
+    Masker(limit)
+  } else {
+    Masker.with_prefixes(limit, added)
+  }
+
   var sent = List<u8>(), at: Size = 0
-  spec prefixes = masker.progress().prefixes
-  prove prefixes == prefixed.built_in_and(added)
+  prove masker.progress().options == options
   for size in sizes {
     invariant at <= text.size and masker.sent() == sent
-    invariant masker.progress() == Progress.new(limit, prefixes).after(text[..at])
+    invariant masker.progress() == Progress.new(limit, options).after(text[..at])
 
     chunk = text[at..].first_items(size)
-    proof Progress.new(limit, prefixes).after_both(text[..at], chunk)
+    proof Progress.new(limit, options).after_both(text[..at], chunk)
     sent.append(masker.feed(chunk))
     at += chunk.size
   }
 
-  proof Progress.new(limit, prefixes).after_both(text[..at], text[at..])
+  proof Progress.new(limit, options).after_both(text[..at], text[at..])
   sent.append(masker.feed(text[at..]))
   sent.append(masker.finish())
   (sent, masker.status().counts)
 }
 
 // Whether the bytes from `start` to `end` only go out as a mask.
-pub spec fn is_masked(text: [u8], limit: Int, start: Int, end: Int, prefixes: [Prefix]) -> Bool {
+pub spec fn is_masked(text: [u8], limit: Int, start: Int, end: Int, options: Options) -> Bool {
   every at in start..end {
-    outcome(text, limit, prefixes).marks.stream.get(at)?.is_secret == true
+    outcome(text, limit, options).marks.stream.get(at)?.is_secret == true
   }
 }
 
-pub spec fn is_found(text: [u8], at: Int, prefixes: [Prefix]) -> Bool {
-  any later in 0..=text.size { is_found_by(text, at, later, prefixes) }
+pub spec fn is_found(text: [u8], at: Int, options: Options) -> Bool {
+  any later in 0..=text.size { is_found_by(text, at, later, options) }
 }
 
 // Whether the rules call the byte at `at` secret, when they come to the one at `later`.
-pub spec fn is_found_by(text: [u8], at: Int, later: Int, prefixes: [Prefix]) -> Bool {
+pub spec fn is_found_by(text: [u8], at: Int, later: Int, options: Options) -> Bool {
   require 0 <= later <= text.size
 
-  covers(secrets.ruling(text[..later], text.get(later) else '\n', prefixes), later, at)
+  covers(secrets.ruling(text[..later], text.get(later) else '\n', options), later, at)
 }
 
 pub spec fn covers(ruling: Ruling, later: Int, at: Int) -> Bool {
-  later - ruling.secret_before <= at < later or (at == later and ruling.is_secret)
+  later - ruling.secret_before <= at < later
+    or later - ruling.partly_secret_before <= at < later - ruling.spared
+    or (at == later and ruling.is_secret)
 }
 
 // All that's found is masked, and nothing else is unless an overflow is counted.
-pub proof fn masks_what_is_found(text: [u8], limit: Size, at: Int, prefixes: [Prefix]) {
+pub proof fn masks_what_is_found(text: [u8], limit: Size, at: Int, options: Options) {
   require 0 <= at < text.size
 
-  spec marks = outcome(text, limit, prefixes).marks
+  spec marks = outcome(text, limit, options).marks
   claim marks.stream.size == text.size and marks.stream[at].byte == text[at]
-  claim if is_found(text, at, prefixes) { marks.stream[at].is_secret }
-  claim if marks.stream[at].is_secret { is_found(text, at, prefixes) or marks.overflows > 0 }
+  claim if is_found(text, at, options) { marks.stream[at].is_secret }
+  claim if marks.stream[at].is_secret { is_found(text, at, options) or marks.overflows > 0 }
   claim if text.size <= limit { marks.overflows == 0 }
 
-  marks_so_far(text, limit, text.size, at, prefixes)
-  prove is_found(text, at, prefixes)
-    == ((any later in 0..text.size { is_found_by(text, at, later, prefixes) })
-      or is_found_by(text, at, text.size, prefixes))
+  marks_so_far(text, limit, text.size, at, options)
+  prove is_found(text, at, options)
+    == ((any later in 0..text.size { is_found_by(text, at, later, options) })
+      or is_found_by(text, at, text.size, options))
 }
 
 // Shapes add the bytes of their tokens to what's found, and change nothing else.
-pub proof fn shapes_only_add_tokens(text: [u8], at: Int, prefixes: [Prefix]) {
+pub proof fn shapes_only_add_tokens(text: [u8], at: Int, options: Options) {
   require 0 <= at < text.size
-  claim is_found(text, at, prefixes)
-    == (is_found_without_shapes(text, at) or is_in_token(text, at, prefixes))
+  claim is_found(text, at, options)
+    == (is_found_without_shapes(text, at, options.shows_last_four)
+      or is_in_token(text, at, options.prefixes))
 
   prove every end in at + 1..=text.size {
-    if end - shape.longest_token(text[..end], prefixes) <= at { is_found(text, at, prefixes) }
+    if end - shape.longest_token(text[..end], options.prefixes) <= at {
+      is_found(text, at, options)
+    }
   } by {
-    found_unless_in_doubt(text, end, at, prefixes)
+    found_unless_in_doubt(text, end, at, options)
   }
 
   prove every later in 0..=text.size {
-    if is_found_by(text, at, later, prefixes) {
-      is_found_without_shapes(text, at) or is_in_token(text, at, prefixes)
+    if is_found_by(text, at, later, options) {
+      is_found_without_shapes(text, at, options.shows_last_four)
+        or is_in_token(text, at, options.prefixes)
     }
   } by {
-    shape_finds_token(text, at, later, prefixes)
+    shape_finds_token(text, at, later, options)
   }
 }
 
-pub spec fn is_found_without_shapes(text: [u8], at: Int) -> Bool {
+pub spec fn is_found_without_shapes(text: [u8], at: Int, shows_last_four: Bool) -> Bool {
   any later in 0..=text.size {
-    covers(secrets.ruling_without_shapes(text[..later], text.get(later) else '\n'), later, at)
+    covers(
+      secrets.ruling_without_shapes(text[..later], text.get(later) else '\n', shows_last_four),
+      later,
+      at,
+    )
   }
 }
 
@@ -119,27 +142,27 @@ pub spec fn is_in_token(text: [u8], at: Int, prefixes: [Prefix]) -> Bool {
   any end in 0..=text.size { end - shape.longest_token(text[..end], prefixes) <= at < end }
 }
 
-pub proof fn more_prefixes_find_more(text: [u8], at: Int, prefixes: [Prefix], more: [Prefix]) {
+pub proof fn more_prefixes_find_more(text: [u8], at: Int, options: Options, more: [Prefix]) {
   require 0 <= at < text.size,
-    is_found(text, at, prefixes),
-    every prefix in prefixes { more.has(prefix) }
-  claim is_found(text, at, more)
+    is_found(text, at, options),
+    every prefix in options.prefixes { more.has(prefix) }
+  claim is_found(text, at, Options { ..options, prefixes: more })
 
   prove every end in 0..=text.size {
-    shape.longest_token(text[..end], prefixes) <= shape.longest_token(text[..end], more)
+    shape.longest_token(text[..end], options.prefixes) <= shape.longest_token(text[..end], more)
   }
 
-  shapes_only_add_tokens(text, at, prefixes)
+  shapes_only_add_tokens(text, at, options)
 }
 
 // The other five kinds are counted the same, whatever the prefixes are.
-pub proof fn other_counts_stay(text: [u8], limit: Size, prefixes: [Prefix], others: [Prefix]) {
+pub proof fn other_counts_stay(text: [u8], limit: Size, options: Options, others: Options) {
   claim agree_but_for_shapes(
-    outcome(text, limit, prefixes).tally,
+    outcome(text, limit, options).tally,
     outcome(text, limit, others).tally,
   )
 
-  other_counts_so_far(text, limit, prefixes, others)
+  other_counts_so_far(text, limit, options, others)
 }
 
 pub spec fn agree_but_for_shapes(tally: Tally, other: Tally) -> Bool {
@@ -197,7 +220,7 @@ pub proof fn hides_word(
   separator: Int,
   start: Int,
   end: Int,
-  prefixes: [Prefix],
+  options: Options,
 ) {
   require has_field(text, separator, start), start < end <= min(text.size, 1 << 56)
   require text[start] is not '=' | '>' | 27
@@ -205,11 +228,11 @@ pub proof fn hides_word(
     text[at] is not ' ' | '\t' | '\r' | '\n' | '"' | '\'' | '\\' | '&' | ',' | '}' | ']'
   }
 
-  claim is_masked(text, limit, start, end, prefixes)
+  claim is_masked(text, limit, start, end, options)
 
   gap_goes_on(text, separator, start)
-  found_in_value(text, start, end, :in_gap, :in_word, prefixes)
-  found_is_masked(text, limit, start, end, prefixes)
+  found_in_value(text, start, end, :in_gap, :in_word, options)
+  found_is_masked(text, limit, start, end, options)
 }
 
 // A quoted value is masked at least up to the next such quote, backslash or line break.
@@ -219,20 +242,20 @@ pub proof fn hides_string(
   separator: Int,
   quote: Int,
   end: Int,
-  prefixes: [Prefix],
+  options: Options,
 ) {
   require has_field(text, separator, quote), quote < end <= text.size, text[quote] is '"' | '\''
   require every at in quote + 1..end {
     text[at] != text[quote] and text[at] is not '\\' | '\r' | '\n'
   }
 
-  claim is_masked(text, limit, quote + 1, end, prefixes)
+  claim is_masked(text, limit, quote + 1, end, options)
 
   spec place = Place.in_string(text[quote])
   gap_goes_on(text, separator, quote)
-  value_takes_byte(text, quote, :in_gap, place, prefixes)
-  found_in_value(text, quote + 1, end, place, place, prefixes)
-  found_is_masked(text, limit, quote + 1, end, prefixes)
+  value_takes_byte(text, quote, :in_gap, place, options)
+  found_in_value(text, quote + 1, end, place, place, options)
+  found_is_masked(text, limit, quote + 1, end, options)
 }
 
 // Whether a value that's the rest of its line is empty, a plain string that's still open, an
@@ -258,7 +281,7 @@ pub proof fn hides_later_lines(
   start: Int,
   end: Int,
   at: Int,
-  prefixes: [Prefix],
+  options: Options,
 ) {
   require has_field(text, separator, start), start <= end < at < text.size
   require is_plainly_unfinished(text[start..end]), text[end] is '\r' | '\n'
@@ -266,20 +289,32 @@ pub proof fn hides_later_lines(
     is_white(text[i]) or last_indent(text[..i]) > last_indent(text[..end])
   }
 
-  claim ends_in_indent(text[..=at]) or is_masked(text, limit, at, at + 1, prefixes)
+  claim ends_in_indent(text[..=at]) or is_masked(text, limit, at, at + 1, options)
 
   gap_goes_on(text, separator, start)
   plain_value_is_carried(text, start, end)
   lines_go_on(text, end + 1, at, last_indent(text[..end]))
-  if not ends_in_indent(text[..=at]) { found_is_masked(text, limit, at, at + 1, prefixes) }
+  if not ends_in_indent(text[..=at]) { found_is_masked(text, limit, at, at + 1, options) }
 }
 
-pub proof fn hides_card(text: [u8], limit: Size, start: Int, end: Int, prefixes: [Prefix]) {
+// All of a card is masked or, if its last four digits are shown, all that has four digits after it.
+pub proof fn hides_card(text: [u8], limit: Size, start: Int, end: Int, options: Options) {
   require 0 <= start < end <= text.size, text.get(end) is not some('0'..='9')
   require card.is_card(text[..end], start)
-  claim is_masked(text, limit, start, end, prefixes)
+  claim options.shows_last_four or is_masked(text, limit, start, end, options)
+  claim every at in start..end {
+    if card.digit_count(text[at + 1..end]) >= 4 { is_masked(text, limit, at, at + 1, options) }
+  }
 
-  found_is_masked(text, limit, start, end, prefixes)
+  prove every at in start..end {
+    (at < end - card.tail_size(text[..end], 4)) == (card.digit_count(text[at + 1..end]) >= 4)
+  } by {
+    tail_has_digits(text[..end], at, 4)
+  }
+
+  spec spared = if options.shows_last_four { card.tail_size(text[..end], 4) } else { 0 }
+  prove every at in start..end - spared { is_found_by(text, at, end, options) }
+  found_is_masked(text, limit, start, max(start, end - spared), options)
 }
 
 // The password may have any number of "@", ":", "?" and "#" in it, unless it starts like a port.
@@ -289,7 +324,7 @@ pub proof fn hides_url_password(
   user: Int,
   start: Int,
   end: Int,
-  prefixes: [Prefix],
+  options: Options,
 ) {
   require 3 <= user < start <= end < text.size
   require text[user - 3..user] == "://".bytes, text[start - 1] == ':', text[end] == '@'
@@ -299,38 +334,31 @@ pub proof fn hides_url_password(
     text[at] is not '?' | '#' or not url.is_port(text[start..at])
   }
 
-  claim is_masked(text, limit, start, end, prefixes)
+  claim is_masked(text, limit, start, end, options)
 
-  prove every at in start..end { is_found(text, at, prefixes) } by {
-    found_in_address(text, user, start, end, at, prefixes)
+  prove every at in start..end { is_found(text, at, options) } by {
+    found_in_address(text, user, start, end, at, options)
   }
 
-  found_is_masked(text, limit, start, end, prefixes)
+  found_is_masked(text, limit, start, end, options)
 }
 
 // A key is masked from its BEGIN marker to the end of its END marker, however long it is, if it
 // never has 50 lines in a row with no sign of a key. No other key may be open as it begins.
-pub proof fn hides_key(
-  text: [u8],
-  limit: Size,
-  start: Int,
-  body: Int,
-  end: Int,
-  prefixes: [Prefix],
-) {
+pub proof fn hides_key(text: [u8], limit: Size, start: Int, body: Int, end: Int, options: Options) {
   require 0 <= start < body <= end <= text.size, key.is_marker(text[start..body], "BEGIN ")
   require every at in start..body { not key.last_stretch(text[..at]).is_key }
   require every at in body..end { not key.ends_with_marker(text[body..at], "END ") }
   require every at in body..=end { key.line_feeds_since_sign(text[body..at]) <= 50 }
-  claim is_masked(text, limit, start, end, prefixes)
+  claim is_masked(text, limit, start, end, options)
 
   key_begins(text, start, body)
-  prove every at in body..end { is_found_by(text, at, at, prefixes) } by {
+  prove every at in body..end { is_found_by(text, at, at, options) } by {
     key_goes_on(text, body, at)
     prove text[body..at] + [text[at]] == text[body..at + 1]
   }
 
-  found_is_masked(text, limit, start, end, prefixes)
+  found_is_masked(text, limit, start, end, options)
 }
 
 // A key is open after every BEGIN marker, whatever came before it.
@@ -354,15 +382,15 @@ pub proof fn key_ends(text: [u8], start: Int) {
   key_runs_out(text, start, text.size)
 }
 
-pub proof fn hides_shaped_token(text: [u8], limit: Size, start: Int, end: Int, prefixes: [Prefix]) {
-  require 0 <= start < end <= text.size, shape.is_token(text[..end], start, prefixes)
-  claim is_masked(text, limit, start, end, prefixes)
+pub proof fn hides_shaped_token(text: [u8], limit: Size, start: Int, end: Int, options: Options) {
+  require 0 <= start < end <= text.size, shape.is_token(text[..end], start, options.prefixes)
+  claim is_masked(text, limit, start, end, options)
 
-  prove every at in start..end { is_found(text, at, prefixes) } by {
-    found_unless_in_doubt(text, end, at, prefixes)
+  prove every at in start..end { is_found(text, at, options) } by {
+    found_unless_in_doubt(text, end, at, options)
   }
 
-  found_is_masked(text, limit, start, end, prefixes)
+  found_is_masked(text, limit, start, end, options)
 }
 
 // The next three say that of each shape's usual form, without the rules' words.
@@ -381,26 +409,26 @@ pub proof fn hides_prefixed_token(
   start: Int,
   end: Int,
   prefix: Prefix,
-  prefixes: [Prefix],
+  options: Options,
 ) {
-  require prefixes.has(prefix), appears_at(text, prefix, start), starts_word(text, start)
+  require options.prefixes.has(prefix), appears_at(text, prefix, start), starts_word(text, start)
   require start + prefix.size + 20 <= end <= text.size
   require every at in start + prefix.size..end { is_token_character(text[at]) }
-  claim is_masked(text, limit, start, end, prefixes)
+  claim is_masked(text, limit, start, end, options)
 
-  hides_shaped_token(text, limit, start, end, prefixes)
+  hides_shaped_token(text, limit, start, end, options)
 }
 
-pub proof fn hides_jwt(text: [u8], limit: Size, start: Int, end: Int, prefixes: [Prefix]) {
+pub proof fn hides_jwt(text: [u8], limit: Size, start: Int, end: Int, options: Options) {
   require appears_at(text, "eyJ", start), starts_word(text, start), start < end <= text.size
   require every at in start..end { is_token_character(text[at]) or text[at] == '.' }
   require text[start..end].count(byte => byte == '.') >= 2, text[end - 1] != '.'
-  claim is_masked(text, limit, start, end, prefixes)
+  claim is_masked(text, limit, start, end, options)
 
-  hides_shaped_token(text, limit, start, end, prefixes)
+  hides_shaped_token(text, limit, start, end, options)
 }
 
-pub proof fn hides_bearer_token(text: [u8], limit: Size, start: Int, end: Int, prefixes: [Prefix]) {
+pub proof fn hides_bearer_token(text: [u8], limit: Size, start: Int, end: Int, options: Options) {
   require appears_at(text, "Bearer ", start - 7),
     starts_word(text, start - 7),
     start + 20 <= end <= text.size
@@ -408,7 +436,7 @@ pub proof fn hides_bearer_token(text: [u8], limit: Size, start: Int, end: Int, p
     is_token_character(text[at]) or text[at] is '.' | '~' | '+' | '/' | '=' | '%'
   }
 
-  claim is_masked(text, limit, start, end, prefixes)
+  claim is_masked(text, limit, start, end, options)
 
-  hides_shaped_token(text, limit, start, end, prefixes)
+  hides_shaped_token(text, limit, start, end, options)
 }

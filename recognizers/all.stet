@@ -3,7 +3,7 @@
 part proofs/all
 
 import ../report { Report }
-import ../rules/secrets { Tally }
+import ../rules/secrets { Options, Tally }
 import ./card { Cards }
 import ./colour
 import ./field { Fields }
@@ -30,12 +30,16 @@ pub type Recognizers {
 
 pub fn Recognizers.new(take prefixes: List<Prefix>, shows_last_four: Bool = false) -> Recognizers {
   claim result.text == [] and result.tally() == Tally {} and result.doubt() == 0
-  claim result.prefixes() == prefixes
+  claim result.options() == Options { prefixes, shows_last_four }
 
   Recognizers { cards: Cards(shows_last_four), shapes: Shapes(prefixes) }
 }
 
 pub spec fn Recognizers.prefixes(self) -> [Prefix] { @shapes.prefixes() }
+
+pub spec fn Recognizers.options(self) -> Options {
+  Options { prefixes: @prefixes(), shows_last_four: @cards.shows_last_four }
+}
 
 pub spec fn Recognizers.tally(self) -> Tally {
   Tally {
@@ -54,10 +58,10 @@ pub spec fn Recognizers.doubt(self) -> Int {
 
 pub fn Recognizers.read(edit self, byte: u8) -> Report {
   claim result.follows((old self).doubt(), byte) and @doubt() == result.doubt
-  claim result.as_ruling() == secrets.ruling(old @text, byte, @prefixes())
+  claim result.as_ruling() == secrets.ruling(old @text, byte, @options())
     and @text == old @text + [byte]
   claim @tally() == (old self).tally().after(old @text, byte, @prefixes())
-  claim @shapes.has_prefixes_of(old @shapes)
+  claim @shapes.has_prefixes_of(old @shapes) and @options() == (old self).options()
 
   before = @text
   @text = proof_only(before + [byte])
@@ -71,9 +75,9 @@ pub fn Recognizers.read(edit self, byte: u8) -> Report {
 // Ends the stream, and reports which of its last bytes that shows to be secret.
 pub fn Recognizers.finish(edit self) -> Report {
   claim result.finds_within((old self).doubt()) and @doubt() == 0
-  claim result.as_ruling() == secrets.ruling(old @text, '\n', @prefixes()) and @text == []
+  claim result.as_ruling() == secrets.ruling(old @text, '\n', @options()) and @text == []
   claim @tally() == (old self).tally().after(old @text, '\n', @prefixes())
-  claim @shapes.has_prefixes_of(old @shapes)
+  claim @shapes.has_prefixes_of(old @shapes) and @options() == (old self).options()
 
   // The end of the stream settles whatever the end of a line would.
   before = @text
@@ -99,12 +103,11 @@ pub fn Recognizers.skip(edit self, text: [u8]) -> Size {
   claim result <= text.size
     and @doubt() == @shapes.doubt
     and @doubt() <= min(result, max_skipped_doubt)
-  claim @shapes.has_prefixes_of(old @shapes)
+  claim @shapes.has_prefixes_of(old @shapes) and @options() == (old self).options()
   claim if text[..result].last() == '\n' { @doubt() == 0 }
-  claim finds_nothing(old @text, text[..result], @prefixes())
-    and @text == old @text + text[..result]
+  claim finds_nothing(old @text, text[..result], @options()) and @text == old @text + text[..result]
   claim @tally() == (old self).tally()
-    and last_doubt(old @text, text[..result], @prefixes()) == @doubt()
+    and last_doubt(old @text, text[..result], @options()) == @doubt()
 
   is_at_rest = @fields.is_at_rest()
     and @urls.is_at_rest()
@@ -120,7 +123,8 @@ pub fn Recognizers.skip(edit self, text: [u8]) -> Size {
   @urls.skip(quiet, @text)
   @cards.skip(quiet, @text)
   @shapes.skip(quiet, @text)
-  proof quiet_for_all(@text, quiet, @shapes.prefixes())
+  proof quiet_for_all(@text, quiet, @shapes.prefixes(), @cards.shows_last_four)
+
   @text = proof_only(@text + quiet)
   proof @knows_last_doubt(old @text, quiet)
   quiet.size

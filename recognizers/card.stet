@@ -89,7 +89,7 @@ pub fn settled_start(text: [u8]) -> [u8] {
 pub fn Cards.skip(edit self, text: [u8], before: ProofOnly<List<u8>>) {
   claim @found == old @found and @doubt == old @doubt
   claim if (old self).has_read(before) and (old self).is_at_rest() and is_quiet(text) {
-    @has_read(before + text) and finds_nothing(before, text)
+    @has_read(before + text) and finds_nothing(before, text, @shows_last_four)
   }
 
   proof if @has_read(before) and @is_at_rest() and is_quiet(text) { quiet_text(self, before, text) }
@@ -101,11 +101,12 @@ pub fn Cards.read(edit self, byte: u8, before: ProofOnly<List<u8>>) -> Report {
   claim result.follows(old @doubt, byte) and @doubt == result.doubt
   claim if (old self).has_read(before) {
     @has_read(before + [byte])
-      and result.as_ruling() == rules.ruling(before, byte)
+      and result.as_ruling() == rules.ruling(before, byte, @shows_last_four)
       and @found == old @found + Int(rules.is_counted(before, byte))
   }
 
   proof after_byte(before, byte)
+  proof last_four_fit(before)
   var report = Report {}
   if byte.is_digit() {
     @add_digit(Int(byte) - '0', before)

@@ -3,10 +3,25 @@
 import ../report { Ruling }
 
 // A card is settled by the byte after it, unless that's another digit.
-pub spec fn ruling(before: [u8], byte: u8) -> Ruling {
-  Ruling {
-    secret_before: if byte.is_digit() { 0 } else { longest_card(before) },
-    doubt: doubt(before + [byte]),
+pub spec fn ruling(before: [u8], byte: u8, shows_last_four: Bool) -> Ruling {
+  size = if byte.is_digit() { 0 } else { longest_card(before) }
+  doubtful = Ruling { doubt: doubt(before + [byte]) }
+  if size > 0 and shows_last_four {
+    Ruling { ..doubtful, partly_secret_before: size, spared: tail_size(before, 4) }
+  } else {
+    Ruling { ..doubtful, secret_before: size }
+  }
+}
+
+// How many bytes there are from the first of the text's last `digits` digits to its end.
+pub spec fn tail_size(text: [u8], digits: Int) -> Int {
+  claim 0 <= result <= text.size
+
+  last = text.last() else return 0
+  if digits <= 0 {
+    0
+  } else {
+    1 + tail_size(text[..text.size - 1], digits - Int(last.is_digit()))
   }
 }
 

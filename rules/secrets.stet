@@ -8,17 +8,25 @@ import ./key
 import ./shape
 import ./url
 
-// A byte is secret, or in doubt, if any of them says so.
-pub spec fn ruling(before: [u8], byte: u8, prefixes: [Prefix]) -> Ruling {
-  opaque
-  ruling_without_shapes(before, byte).merged(shape.ruling(before, byte, prefixes))
+// What a masker was made with, besides its limit.
+pub spec data Options {
+  // The built-in ones, and any that were added.
+  prefixes: List<Prefix>,
+  shows_last_four: Bool = false,
 }
 
-pub spec fn ruling_without_shapes(before: [u8], byte: u8) -> Ruling {
+// A byte is secret, or in doubt, if any of them says so.
+pub spec fn ruling(before: [u8], byte: u8, options: Options) -> Ruling {
+  opaque
+  ruling_without_shapes(before, byte, options.shows_last_four)
+    .merged(shape.ruling(before, byte, options.prefixes))
+}
+
+pub spec fn ruling_without_shapes(before: [u8], byte: u8, shows_last_four: Bool) -> Ruling {
   opaque
   field.ruling(before, byte)
     .merged(url.ruling(before, byte))
-    .merged(card.ruling(before, byte))
+    .merged(card.ruling(before, byte, shows_last_four))
     .merged(key.ruling(before, byte))
 }
 

@@ -66,6 +66,20 @@ proof fn after_byte(before: [u8], byte: u8) {
   claim every start in 0..=before.size { text[start..] == before[start..] + [byte] }
 }
 
+// A card's last four digits are in its last group, or in its last two.
+proof fn last_four_fit(text: [u8]) {
+  claim if rules.longest_card(text) > 0 {
+    rules.tail_size(text, 4) == if last_digits(text) >= 4 { 4 } else { 5 }
+  }
+
+  if rules.longest_card(text) > 0 {
+    prove rules.longest_card(text) >= 13
+    prove rules.tail_size(text, 4) == if last_digits(text) >= 4 { 4 } else { 5 } by {
+      unfold rules.tail_size(text, 4) 6
+    }
+  }
+}
+
 spec fn Candidate.is_after_digit(self, earlier: Candidate, digit: Int) -> Bool {
   doubled = 2 * digit / 10 + 2 * digit % 10
   @first_digit == earlier.first_digit
@@ -148,9 +162,9 @@ pub spec fn ends_soon(text: [u8], at: Int) -> Bool {
   any end in at..at + min_digits { text.get(end) is some(byte) and not may_be_in_card(byte) }
 }
 
-pub spec fn finds_nothing(before: [u8], text: [u8]) -> Bool {
+pub spec fn finds_nothing(before: [u8], text: [u8], shows_last_four: Bool) -> Bool {
   every at, byte in text {
-    rules.ruling(before + text[..at], byte).is_quiet(min_digits)
+    rules.ruling(before + text[..at], byte, shows_last_four).is_quiet(min_digits)
       and not rules.is_counted(before + text[..at], byte)
   }
 }
@@ -175,11 +189,11 @@ proof fn quiet_prefix(before: [u8], text: [u8], size: Int) {
 proof fn quiet_text(cards: Cards, before: [u8], text: [u8]) {
   require cards.has_read(before), cards.is_at_rest(), is_quiet(text)
   claim cards.doubt == 0 and rules.doubt(before + text) == 0 and last_digits(before + text) == 0
-  claim finds_nothing(before, text)
+  claim finds_nothing(before, text, cards.shows_last_four)
 
   quiet_prefix(before, text, text.size)
   prove every at, byte in text {
-    rules.ruling(before + text[..at], byte).is_quiet(min_digits)
+    rules.ruling(before + text[..at], byte, cards.shows_last_four).is_quiet(min_digits)
       and not rules.is_counted(before + text[..at], byte)
   } by {
     quiet_prefix(before, text, at)
