@@ -323,6 +323,10 @@ proof fn other_counts_so_far(text: [u8], limit: Size, options: Options, others: 
     Progress.new(limit, others).after(text).tally,
   )
 
+  claim if options.prefixes == others.prefixes {
+    Progress.new(limit, options).after(text).tally == Progress.new(limit, others).after(text).tally
+  }
+
   if text.size > 0 {
     other_counts_so_far(text[..text.size - 1], limit, options, others)
   }
@@ -336,4 +340,159 @@ proof fn tail_has_digits(text: [u8], at: Int, digits: Int) {
   if at < text.size - 1 {
     tail_has_digits(text[..text.size - 1], at, digits - Int(text[text.size - 1].is_digit()))
   }
+}
+
+proof fn found_by_card_or_others(text: [u8], at: Int, later: Int, options: Options) {
+  require 0 <= at < text.size, 0 <= later <= text.size
+  claim is_found_by(text, at, later, options)
+    == (is_found_by_others(text, at, later, options.prefixes)
+      or (is_in_card(text, at, later)
+        and not (options.shows_last_four and is_in_last_four(text, at, later))))
+
+  spec ruling = card.ruling(text[..later], text.get(later) else '\n', options.shows_last_four)
+  if at < later { tail_has_digits(text[..later], at, 4) }
+  prove covers(ruling, later, at)
+    == (is_in_card(text, at, later)
+      and not (options.shows_last_four and is_in_last_four(text, at, later)))
+  prove is_found_by(text, at, later, options)
+    == (is_found_by_others(text, at, later, options.prefixes) or covers(ruling, later, at))
+}
+
+spec fn marks_after(text: [u8], limit: Int, options: Options) -> Marks {
+  Progress.new(limit, options).after(text).marks
+}
+
+// How the marks with the setting on compare with those with it off, after `size` bytes. No less is
+// waiting, so doubt outgrows the limit no later.
+spec fn keeps_up(on: Marks, off: Marks, text: [u8], size: Int) -> Bool {
+  on.limit == off.limit
+    and on.doubt == off.doubt
+    and on.stream.size == size
+    and off.stream.size == size
+    and (on.is_overflowing or not off.is_overflowing)
+    and (on.is_overflowing or every at in max(size - on.doubt, 0)..size {
+      off.stream[at].is_secret or not on.stream[at].is_secret
+    })
+    and masks_all_but_last_four(on.stream, off.stream, text)
+}
+
+spec fn masks_all_but_last_four(on: [Marked], off: [Marked], text: [u8]) -> Bool {
+  on.size == off.size and every at in 0..off.size {
+    on[at].is_secret or not off[at].is_secret or is_in_any_last_four(text, at)
+  }
+}
+
+spec fn is_in_any_last_four(text: [u8], at: Int) -> Bool {
+  opaque
+  any end in 0..=text.size { is_in_last_four(text, at, end) }
+}
+
+// Whether two rulings on the byte at `later` only differ in a card's last four digits.
+spec fn spares_last_four(on: Ruling, off: Ruling, text: [u8], later: Int) -> Bool {
+  on.doubt == off.doubt and on.is_secret == off.is_secret and every at in 0..later {
+    if covers(on, later, at) {
+      covers(off, later, at)
+    } else {
+      not covers(off, later, at) or is_in_any_last_four(text, at)
+    }
+  }
+}
+
+proof fn ruling_spares_last_four(text: [u8], later: Int, prefixes: [Prefix]) {
+  require 0 <= later <= text.size
+
+  spec on = secrets.ruling(text[..later], text.get(later) else '\n', Options {
+    prefixes,
+    shows_last_four: true,
+  })
+
+  spec off = secrets.ruling(text[..later], text.get(later) else '\n', Options { prefixes })
+  claim spares_last_four(on, off, text, later)
+
+  prove every at in 0..later {
+    if covers(on, later, at) {
+      covers(off, later, at)
+    } else {
+      not covers(off, later, at) or is_in_any_last_four(text, at)
+    }
+  } by {
+    found_by_card_or_others(text, at, later, Options { prefixes, shows_last_four: true })
+    found_by_card_or_others(text, at, later, Options { prefixes })
+  }
+}
+
+proof fn marks_keep_up(
+  on: Marks,
+  off: Marks,
+  on_ruling: Ruling,
+  off_ruling: Ruling,
+  text: [u8],
+  size: Int,
+) {
+  require 0 <= size < text.size, keeps_up(on, off, text, size)
+  require spares_last_four(on_ruling, off_ruling, text, size), off_ruling.doubt <= off.doubt + 1
+  claim keeps_up(on.after(text[size], on_ruling), off.after(text[size], off_ruling), text, size + 1)
+
+  spec last = [Marked { byte: text[size], is_secret: on_ruling.is_secret }]
+  spec on_ruled = marked_found(on.stream, on_ruling) + last
+  spec off_ruled = marked_found(off.stream, off_ruling) + last
+  spec doubt = on_ruling.doubt
+  prove masks_all_but_last_four(on_ruled, off_ruled, text)
+  if not on.is_overflowing or doubt <= 1 {
+    prove every at in max(size + 1 - doubt, 0)..size + 1 {
+      off_ruled[at].is_secret or not on_ruled[at].is_secret
+    }
+
+    prove waiting(on_ruled, doubt) >= waiting(off_ruled, doubt)
+  }
+}
+
+proof fn keeps_up_with_byte(text: [u8], size: Int, limit: Size, prefixes: [Prefix]) {
+  spec off = Options { prefixes }
+  spec on = Options { prefixes, shows_last_four: true }
+
+  require 0 <= size < text.size
+  require keeps_up(
+    marks_after(text[..size], limit, on),
+    marks_after(text[..size], limit, off),
+    text,
+    size,
+  )
+  require secrets.ruling(text[..size], text[size], off).doubt
+    <= marks_after(text[..size], limit, off).doubt + 1
+
+  claim keeps_up(
+    marks_after(text[..size + 1], limit, on),
+    marks_after(text[..size + 1], limit, off),
+    text,
+    size + 1,
+  )
+  claim marks_after(text[..size + 1], limit, off).doubt
+    == secrets.ruling(text[..size], text[size], off).doubt
+
+  ruling_spares_last_four(text, size, prefixes)
+  marks_keep_up(
+    marks_after(text[..size], limit, on),
+    marks_after(text[..size], limit, off),
+    secrets.ruling(text[..size], text[size], on),
+    secrets.ruling(text[..size], text[size], off),
+    text,
+    size,
+  )
+}
+
+proof fn keeps_up_to_end(text: [u8], limit: Size, prefixes: [Prefix]) {
+  spec off = Options { prefixes }
+  spec on = Options { prefixes, shows_last_four: true }
+
+  require keeps_up(marks_after(text, limit, on), marks_after(text, limit, off), text, text.size)
+
+  claim outcome(text, limit, on).marks.stream.size == text.size
+  claim masks_all_but_last_four(
+    outcome(text, limit, on).marks.stream,
+    outcome(text, limit, off).marks.stream,
+    text,
+  )
+
+  ruling_spares_last_four(text, text.size, prefixes)
 }
