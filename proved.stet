@@ -49,7 +49,6 @@ pub fn mask_in_chunks(
   }
 
   var sent = List<u8>(), at: Size = 0
-  prove masker.progress().options == options
   for size in sizes {
     invariant at <= text.size and masker.sent() == sent
     invariant masker.progress() == Progress.new(limit, options).after(text[..at])
@@ -234,6 +233,8 @@ pub fn showing_lets_out_nothing_else(text: [u8], limit: Size, prefixes: [Prefix]
   for size, byte in text {
     invariant recognizers.text == text[..size] and recognizers.options() == off
     invariant recognizers.doubt() == marks_after(text[..size], limit, off).doubt
+
+    // This is the claim for the text so far, with what it takes to keep it.
     invariant keeps_up(
       marks_after(text[..size], limit, on),
       marks_after(text[..size], limit, off),
