@@ -3,7 +3,7 @@
 In these, `█` is the mask, `⏎` is a line feed, and `␛` is the escape byte.
 
 ## 2027-01-07, after the last four digits (cfb411f)
-**No bug found.** Every answer below is what README.md and NOTES.md say it should be, but the gaps at the end could hurt a user.
+**No bug found.** No answer broke a rule in README.md or NOTES.md, but the gaps at the end could hurt a user.
 
 ### What was tried
 All of it was on a release build, through logmask or the Go package.
