@@ -2,6 +2,54 @@
 
 In these, `█` is the mask, `⏎` is a line feed, and `␛` is the escape byte.
 
+## 2027-01-07, a second look (01eb26a)
+**Two bugs found.** Both let out part or all of a field's value, against a rule in NOTES.md. They're with the default settings, on a release build.
+
+### Bugs, worst first
+1. **A doubled quote ends a value if its quotes are escaped, as they are in any JSON or logfmt message.** The first three inputs are as Go's `slog` writes a connection string and a line of TOML. The last is as Python's `repr` writes some SQL.
+
+   | In | Right answer | What it gave |
+   |-|-|-|
+   | `{"msg":"password = \"\"\"hunter2\"\"\""}` | `{"msg":"password = \"█\""}` | The input unchanged, with no count |
+   | `{"msg":"Server=db;Password=\"ab\"\"cd;ef\";Pooling=true"}` | `{"msg":"Server=db;Password=\"█\";Pooling=true"}` | `{"msg":"Server=db;Password=\"█\"\"cd;ef\";Pooling=true"}` |
+   | `msg="password = \"\"\"hunter2\"\"\""` | `msg="password = \"█\""` | The input unchanged, with no count |
+   | `'UPDATE "user" SET password=\'it\'\'s me\''` | `'UPDATE "user" SET password=\'█\''` | `'UPDATE "user" SET password=\'█\'\'s me\''` |
+
+   Each should count 1 password. NOTES.md says that a value's quotes "may be escaped to any depth", and that a quote doesn't close it if it's doubled. Unescaped, `password = """hunter2"""`, `Password="ab""cd;ef"` and `password='it''s'` are masked whole. The same rule's shell apostrophe fails in this way too: `PASSWORD=\'it\'\\\'\'s ok\'` should give `PASSWORD=\'█\'`, and gave `PASSWORD=\'█\'\\\'\'s ok\'`.
+2. **A closing bracket of the wrong kind is taken for the match, and the rest of the value gets out.** The second input is as Go's `%+v` prints a struct.
+
+   | In | Right answer | What it gave |
+   |-|-|-|
+   | `credentials=Login(pin=x7]q, key=hunter2) ok` | `credentials=█ ok` | `credentials=█ key=hunter2) ok` |
+   | `{Credentials:{Pin:x7]q Key:hunter2} Port:5}` | `{Credentials:█ Port:5}` | `{Credentials:█ Key:hunter2} Port:5}` |
+   | `credentials=Login(pin=x7]q,⏎  key=hunter2)` | `credentials=█⏎  █` | `credentials=█⏎  key=hunter2)` |
+
+   Each counts 1 token, so the line looks dealt with. NOTES.md says that a `[`, `{` or `(` "is followed to its match", and a `]` isn't the match of a `(` or a `{`. A `}` closes a `[` likewise. Without the `]`, such values are masked whole. With 20,000 random pins of 16 printable characters, none a brace or a quote, the Go struct let out its key 13% of the time.
+
+tests/model.tests reads both cases as the library does, so comparing with it can't show either.
+
+### What else was tried
+- **Values:** each rule in NOTES.md against the code, and 1.9 million short values of quotes, backslashes and brackets, both plain and in a JSON string. Only bug 1 and gap 2 let out the end of one in JSON alone.
+- **Chunks:** 200,000 mixed streams with odd bytes, eight limits and added prefixes, placed against unreadable pages and cut in two or into bytes. All agreed. One chunk of over 4 GiB came out right.
+- **Time:** 288 repetitive lines of 4 MiB, most with a secret or doubt left open, under limits of 4096 and 2^30. None took over 1.2 s.
+- **Go:** `Close` while other goroutines feed, under the race detector, the package's tests under cgo's strictest pointer checks, and a chunk that lies in a struct with pointers.
+- **logmask:** a full disk, bad flags, being killed halfway through a card, and running out of memory with text in doubt. None let out held text.
+
+### More gaps for the owner to decide, worst first
+1. **One error can hide the log until the next error, if the levels are right-aligned.** After `ERROR bad token: can't parse`, all of 100,000 lines that start with ` INFO` were masked. The apostrophe leaves the value unfinished, and the space is an indent. That follows the rules, but README.md only warns of a stack trace, and there's no bound like a key's 50 lines.
+2. **Python's escaped apostrophe ends a value in a JSON string, if a symbol follows.** `{"msg":"pwd='a\\'!b\"c'"}` gives `{"msg":"pwd='█'!b\"c'"}`. Outside JSON, `pwd='a\'!b"c'` is masked whole.
+3. **More forms get a mask and a count while the secret passes beside it.**
+
+   | Source | In | Out |
+   |-|-|-|
+   | A Node buffer | `password: <Buffer 68 75 6e>` | `password: █ 68 75 6e>` |
+   | A Node object | `credentials: [Object: null prototype] { key: 'abc' }` | `credentials: █ { key: 'abc' }` |
+   | Ruby's `inspect` | `credentials: #<Creds key="abc">` | `credentials: █ key="abc">` |
+   | PHP's `print_r` | `[credentials] => Array⏎  (⏎    [key] => abc` | `[credentials] => █⏎  (⏎    [key] => abc` |
+   | A YAML comment | `credentials: # prod⏎  key: abc` | `credentials: █ prod⏎  key: abc` |
+   | A shell's escaped space | `PASSWORD=ab\ cd` | `PASSWORD=█ cd` |
+4. **More spellings pass whole.** .NET writes a quote as `\u0022`, which lets out a quoted field's value and a quoted card. After rsyslog's `#011` and `#012`, a card or a `ghp_` token passes. So does a percent-encoded key, as in `key=-----BEGIN%20PRIVATE%20KEY-----%0AMIIE`.
+
 ## 2027-01-07, after the last four digits (cfb411f)
 **No bug found.** No answer broke a rule in README.md or NOTES.md, but the gaps at the end could hurt a user.
 
