@@ -393,12 +393,13 @@ fn quoted_end(line: [u8], opening: Int) -> Int? {
 
 fn brackets_end(line: [u8], opening: Int) -> Int? {
   (openers, closers) = if line[opening] == '(' { ("([\{", ")]}") } else { ("[\{", "]}") }
-  var depth = 0, at = opening
-  while at < line.size {
+  var awaited = List<u8>(), at = opening
+  while at < line.size and awaited.size <= 32 {
     if is_quote(line[at]) { at = try closing_quote(line, at, at) }
-    depth += Int(is_one_of(line, at, openers)) - Int(is_one_of(line, at, closers))
+    if openers.find(line[at]) is some(kind) { awaited.push(closers[kind]) }
+    if awaited.last() == line[at] { _ = awaited.pop() }
     at += 1
-    if depth == 0 { return at }
+    if awaited.is_empty() { return at }
   }
 
   none

@@ -104,6 +104,7 @@ const vocabularies: List<List<Text>> = [
   ["by", "BY", "Com", "pass=", "Pass=", "PASS=", "pass", "_", ".", "2", "a", "A", " ", "="],
   ["password_", "PassWord", "pass", "word_", "_", ".", "2", "x", "bypass", "token", " ", "=", ":a"],
   ["pwd=a", "Cookie:", "a", " ", " \{", "}", "(", ")", "[", "]", "\u{1b}", "\u{1b}[0m", `"`],
+  ["pwd=", "(", "[", "\{", ")", "]", "}", "([\{([\{([\{([\{([\{", "}])}])}])}])}])", " ", "\n a"],
   ["pwd:", "token: ", "|", ">", "-", "2", "a", " ", "'", "\n", "\n ", "\n\t ", "\r\n   ", "\r"],
   ["pwd=", "token=", "pwd=b", "b", "u", "(", ")", "\{", "'", "'", `"`, `\`, ",", " ", "a"],
   ["ghp_", "sk-", "ant-", "sk_live_", "AIza", "g", "a1B2c3D4e", "a1B2c3D4e5", "_", "-", ".", " "],
