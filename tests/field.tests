@@ -64,6 +64,12 @@ test "a token's value goes on past Bearer or Basic" {
   expect counted(text) == Counts { tokens: 4, passwords: 1 }
 }
 
+test "a token's value goes on past the word Token" {
+  text = "X-Api-Key: Token hunter2 pwd=!abc user=ann\n"
+  expect masked(text) == "X-Api-Key: █ pwd=█ user=ann\n"
+  expect counted(text) == Counts { passwords: 1, tokens: 1 }
+}
+
 test "after Bearer or Basic, a value ends as a bare one does" {
   expect masked("/a?token=BASIC\tabc&page=2") == "/a?token=█&page=2"
   expect masked(`{"msg":"token: Bearer abc","n":1}`) == `{"msg":"token: █","n":1}`
