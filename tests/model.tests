@@ -192,7 +192,13 @@ fn ends_with_any(letters: [u8], names: Str) -> Bool {
 }
 
 // What a field's name and separator say about where its value ends.
-data Rules { stops: Text, is_header: Bool, may_have_scheme: Bool, follows_later_brackets: Bool }
+data Rules {
+  stops: Text,
+  has_colon: Bool,
+  is_header: Bool,
+  may_have_scheme: Bool,
+  follows_later_brackets: Bool,
+}
 
 // Without `follows_later_brackets`, only a bracket at a value's start is followed.
 pub fn field_values(text: [u8], follows_later_brackets: Bool = true) -> List<Find> {
@@ -217,6 +223,7 @@ pub fn field_values(text: [u8], follows_later_brackets: Bool = true) -> List<Fin
     line = text[..run_end(text, at, byte => byte is not '\n' | '\r')]
     rules = Rules {
       stops,
+      has_colon: separator == ':',
       is_header,
       may_have_scheme: is_token and not is_header,
       follows_later_brackets,
@@ -329,6 +336,9 @@ fn value(line: [u8], rules: Rules) -> (Int, Int?) {
   first = run_end(line, blanks, byte => byte is ' ' | '\t')
   opening = run_end(line, first, byte => byte == '\\')
   if is_one_of(line, opening, "\"'") { return (opening + 1, quoted_end(line, opening)) }
+  if rules.has_colon and is_one_of(line, 0, " \t") and is_one_of(line, first, "&!#") {
+    return (first, none)
+  }
 
   start = if first == blanks { 0 } else { first }
   word_end = run_end(line, start, byte => is_alphanumeric(byte))
@@ -349,10 +359,11 @@ fn value(line: [u8], rules: Rules) -> (Int, Int?) {
   (start, bare_end(line, first, from, Rules { ..rules, stops }))
 }
 
-// Where the blanks and colour codes end, if they follow "Bearer" or "Basic" and include a blank.
+// Where the blanks and colour codes end, if they follow a scheme and include a blank.
 fn scheme_end(line: [u8], start: Int) -> Int? {
   word_end = run_end(line, start, byte => byte.is_letter())
-  is_scheme = ["bearer", "basic"].any(word => line[start..word_end].equals_no_case_ascii(word))
+  is_scheme =
+    ["bearer", "basic", "token"].any(word => line[start..word_end].equals_no_case_ascii(word))
   var at = word_end
   loop {
     at = run_end(line, at, byte => byte is ' ' | '\t')

@@ -101,6 +101,8 @@ const vocabularies: List<List<Text>> = [
     "m",
   ],
   ["token=", "&secret=", "pwd=", "Bearer", "Bearer ", "bASIC ", "B", "ea", "sic", " ", "\t", "a"],
+  ["token=", "pwd=", "secret: ", "Token ", "tOKEN", "To", "ken", "Be", " ", "a1B2c3D4e5"],
+  ["pwd: ", "pwd:", `"token":`, "=", ">", " ", "\t", "&", "!", "#", `\`, "\u{1b}[m", "a", "\n "],
   ["by", "BY", "Com", "pass=", "Pass=", "PASS=", "pass", "_", ".", "2", "a", "A", " ", "="],
   ["password_", "PassWord", "pass", "word_", "_", ".", "2", "x", "bypass", "token", " ", "=", ":a"],
   ["pwd=a", "Cookie:", "a", " ", " \{", "}", "(", ")", "[", "]", "\u{1b}", "\u{1b}[0m", `"`],
@@ -350,11 +352,11 @@ test "colour codes before a value pass, and the value alone is masked" (seed: In
   }
 }
 
-test "the token after Bearer or Basic doesn't get out, in any field that holds tokens" (seed: Int) {
+test "the token after a scheme doesn't get out, in any field that holds tokens" (seed: Int) {
   var rng = random.new(seed)
   for name in "{model.token_names} {model.header_names}".words() {
     var scheme = ""
-    for letter in (if rng.below(2) == 0 { "bearer" } else { "basic" }).bytes {
+    for letter in ["bearer", "basic", "token"][rng.below(3)].bytes {
       scheme.push(if rng.below(2) == 0 { letter } else { letter.upper_ascii() })
     }
 
