@@ -18,6 +18,7 @@ pub spec fn field_after(before: [u8], separator: u8) -> Field? {
     kind: if is_password { :password } else { :token },
     syntax: if (around, separator) is (:query, '=') | (:json, ':') { around } else { :plain },
     has_spaces: not is_password and not names_token(letters),
+    has_colon: separator == ':',
   }
 }
 

@@ -68,6 +68,8 @@ test "a token's value goes on past the word Token" {
   text = "X-Api-Key: Token hunter2 pwd=!abc user=ann\n"
   expect masked(text) == "X-Api-Key: █ pwd=█ user=ann\n"
   expect counted(text) == Counts { passwords: 1, tokens: 1 }
+  expect masked("pwd=Token ok token=Tokens ok") == "pwd=█ ok token=█ ok"
+  expect_unchanged("Token a1B2c3D4e5F6g7H8i9J0")
 }
 
 test "after Bearer or Basic, a value ends as a bare one does" {
