@@ -386,13 +386,16 @@ fn closing_quote(line: [u8], opening: Int, from: Int) -> Int? {
 
 fn quoted_end(line: [u8], opening: Int) -> Int? {
   escapes = backslashes_before(line, opening)
+  written = line[opening - escapes..=opening]
   var at = opening
   while closing_quote(line, opening, at) is some(quote) {
     next = line.get(quote + 1) else ' '
     middle = run_end(line, quote + 1, byte => byte is '\\' | '"')
-    if is_alphanumeric(next) or (next == line[quote] and escapes == 0) {
+    if is_alphanumeric(next) {
       at = quote + 1
-    } else if line[quote] == '\'' and escapes == 0 and is_one_of(line, middle, "'") {
+    } else if line[quote + 1..].starts_with(written) {
+      at = quote + written.size
+    } else if line[quote] == '\'' and is_apostrophe(line, middle, escapes) {
       at = run_end(line, middle + 1, byte => byte is '\\' | '"')
     } else {
       return quote - escapes
@@ -400,6 +403,14 @@ fn quoted_end(line: [u8], opening: Int) -> Int? {
   }
 
   none
+}
+
+// Whether there's a "'" that's in a line whose quotes have this many backslashes, and doesn't end
+// it.
+fn is_apostrophe(line: [u8], at: Int, escapes: Int) -> Bool {
+  if not is_one_of(line, at, "'") { return false }
+  backslashes = backslashes_before(line, at)
+  backslashes >= escapes and (escapes % 2, backslashes % 2) != (1, 0)
 }
 
 fn brackets_end(line: [u8], opening: Int) -> Int? {
