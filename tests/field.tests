@@ -125,6 +125,11 @@ test "a doubled quote or a shell's apostrophe doesn't end a value whose quotes a
   expect_unchanged(`{"msg":"pwd=\"\"","n":1}` + "\n")
 }
 
+test "the end of the string that a field is in doesn't keep its value open" {
+  line = each(`"pwd=\"§\"" ok`, `'pwd=\'§\'' ok`, `'pwd=\'§\'\\' ok`, `pwd=\\\"§\\\"\"" ok`)
+  expect masked(line.replace("§", "a")) == line.replace("§", "█")
+}
+
 test "JSON may be inside a string" {
   expect masked(`"{\"pwd\":\"a\\\" b\\\\\",\"n\":1}"`) == `"{\"pwd\":\"█\",\"n\":1}"`
   expect masked(`"pwd=\"a b\"", "n"`) == `"pwd=\"█\"", "n"`

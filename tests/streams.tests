@@ -174,6 +174,11 @@ test "the text and the counts are the model's, wherever the chunks are cut" (see
   }
 }
 
+test "the model agrees on a line with about 16 open values" {
+  text = each(`pwd=\"`, "token=", "pwd: !").repeat(each(15..36)) + each("", `\" ok`, "\n a")
+  expect run([text.bytes]) == modeled(text)
+}
+
 test "following a later bracket never releases a byte or loses a count" (seed: Int) {
   var rng = random.new(seed)
   for _ in 0..streams_per_seed {
