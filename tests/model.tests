@@ -234,7 +234,7 @@ pub fn field_values(text: [u8], follows_later_brackets: Bool = true) -> List<Fin
     (start, end, is_unfinished) = if is_crowded {
       (at + 1, line.size, true)
     } else {
-      coloured_value(line, at + 1, rules)
+      written_value(line, text[name_end..at], at + 1, rules)
     }
 
     if is_crowded { open_ends.clear() }
@@ -302,26 +302,57 @@ fn gap_start(text: [u8], separator: Int) -> Int {
   }
 }
 
-// Finds the value in a copy of the line that lacks the codes before it, and says whether it's
-// unfinished.
-fn coloured_value(line: [u8], after_separator: Int, rules: Rules) -> (Int, Int, Bool) {
-  var plain = List<u8>(), places = List<Int>(), at = after_separator
-  while at < line.size {
-    if is_before_value(plain) and code_end(line, at) is some(end) {
-      at = end
-    } else {
-      plain.push(line[at])
-      places.push(at)
-      at += 1
-    }
-  }
+// A byte as a field reads it, and where in the text it was written.
+data Letter { byte: u8, place: Int }
 
-  places.push(line.size)
+// Finds the value in what the field reads of its line, and says whether it's unfinished.
+fn written_value(line: [u8], gap: [u8], after_separator: Int, rules: Rules) -> (Int, Int, Bool) {
+  var letters = List.filled_by(line.size - after_separator, at => Letter {
+    byte: line[after_separator + at],
+    place: after_separator + at,
+  })
+
+  letters = without_codes(letters)
+  if gap.contains(`""`) { letters = undoubled(line, letters) }
+
+  plain = letters.map(letter => letter.byte)
+  places = letters.map(letter => letter.place) + [line.size]
   (start, end) = value(plain, rules)
   last = end else return (places[start], line.size, true)
   is_bare = not is_one_of(plain, start - 1, "\"'")
   is_unfinished = start == plain.size or (is_bare and is_block_marker(plain[start..last]))
   (places[start], places[last], is_unfinished)
+}
+
+// Leaves out the colour codes that come before the value.
+fn without_codes(letters: [Letter]) -> List<Letter> {
+  bytes = letters.map(letter => letter.byte)
+  var kept = List<Letter>(), at = 0
+  while at < letters.size {
+    if code_end(bytes, at) is some(end) and is_before_value(kept.map(letter => letter.byte)) {
+      at = end
+    } else {
+      kept.push(letters[at])
+      at += 1
+    }
+  }
+
+  kept
+}
+
+// Each `""` becomes one quote and a lone one becomes text, unless the value opens with a lone one.
+fn undoubled(line: [u8], letters: [Letter]) -> List<Letter> {
+  var kept = List<Letter>(), at = 0
+  while letters.get(at) is some(letter) {
+    is_pair = line[letter.place..].starts_with(`""`)
+    is_lone = line[letter.place] == '"' and not is_pair
+    if is_lone and is_before_value(kept.map(other => other.byte)) { return copy letters }
+
+    kept.push(if is_lone { Letter { ..letter, byte: '*' } } else { letter })
+    at += if is_pair { 2 } else { 1 }
+  }
+
+  kept
 }
 
 fn is_block_marker(value: [u8]) -> Bool {

@@ -110,6 +110,7 @@ const vocabularies: List<List<Text>> = [
   ["pwd:", "token: ", "|", ">", "-", "2", "a", " ", "'", "\n", "\n ", "\n\t ", "\r\n   ", "\r"],
   ["pwd=", "token=", "pwd=b", "b", "u", "(", ")", "\{", "'", "'", `"`, `\`, ",", " ", "a"],
   [`pwd=\"`, `pwd=\'`, `pwd=\\'`, `pwd=\\\"`, `\"`, `\'`, `\'`, `\\`, `\`, `"`, "'", "!", "a"],
+  [`pwd"":`, `token""=`, `pwd"":""`, `""`, `""`, `"`, "'", `\`, " ", ",", "[", "]", "|", "b", "!"],
   ["ghp_", "sk-", "ant-", "sk_live_", "AIza", "g", "a1B2c3D4e", "a1B2c3D4e5", "_", "-", ".", " "],
   ["xoxb-a1B2c3D4e5F6g7H8i9J0 ", `\`, `\u0`, "n", "%", "3", "0D", "\u{1b}[", ";", "m"],
   ["eyJ", "-eyJ", "eyJa.b", "e", "yJ", ".", ".", ".c", "-ghp_a1B2c3D4e5F6g7H8i9J", "a", " "],
