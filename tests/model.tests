@@ -66,12 +66,22 @@ fn run_start(text: [u8], to: Int, belongs: fn(u8) -> Bool) -> Int {
   (text[..to].find_last_where(byte => not belongs(byte)) else -1) + 1
 }
 
+const spelled_quotes = [`\x22`, `\u0022`]
+
+fn ends_with_spelled_quote(text: [u8]) -> Bool {
+  spelled_quotes.any(quote => text.ends_with(quote))
+}
+
 const digits = "0123456789"
 
 fn cards(text: [u8]) -> List<Find> {
   var found = List<Find>()
   for start in 0..text.size {
-    if not is_one_of(text, start, digits) or is_one_of(text, start - 1, digits) { continue }
+    if not is_one_of(text, start, digits) { continue }
+    if is_one_of(text, start - 1, digits) and not ends_with_spelled_quote(text[..start]) {
+      continue
+    }
+
     if is_one_of(text, start - 1, ".") and is_one_of(text, start - 2, digits) { continue }
     for end in start + 13..=min(start + 30, text.size) {
       if not is_one_of(text, end, digits) and is_card(text[start..end]) {
@@ -549,6 +559,7 @@ fn may_start_shape(before: [u8]) -> Bool {
   not is_alphanumeric(before.last() else ' ')
     or (before.find_last(27) is some(escape) and code_end(before, escape) == before.size)
     or [`\n`, `\r`, `\t`].any(escape => before.ends_with(escape))
+    or ends_with_spelled_quote(before)
     or ends_with_hex(before, `\u`, 4)
     or ends_with_hex(before, "%", 2)
 }
