@@ -37,7 +37,7 @@ test "it stops short of text that's still in doubt" {
 }
 
 test "skipping leaves the state that reading would" (seed: Int) {
-  pieces = "1234|7| |-|:|/|.|,|=|pwd|password|_|name|\u{1b}|[|;|m|\n|\r|s|k|gh|Be|arer|e|y|J|p|%|\\|n".split(
+  pieces = "1234|7| |-|:|/|.|,|=|pwd|password|_|name|\u{1b}|[|;|m|\n|\r|s|k|gh|Be|arer|e|y|J|p|%|\\|n|x|22|5C".split(
     '|'
   ).list()
   var rng = random.new(seed)

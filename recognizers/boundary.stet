@@ -1,5 +1,5 @@
 // Says where a shaped token may start: not after a letter or digit, unless that ends a colour code
-// or an escape such as "\n", "\u003d" or "%3d".
+// or an escape such as "\n", "\u003d", "%3d" or "\x22".
 
 part proofs/boundary
 
@@ -10,7 +10,7 @@ import ./colour { Code, code_after }
 const alphanumeric = ascii_set_where(byte => byte is 'a'..='z' | 'A'..='Z' | '0'..='9')
 
 // How much of an escape has just been read.
-type Escape = nothing | backslash | lacks_hex_digits(Size) | whole
+type Escape = nothing | backslash | lacks_hex_digits(Size) | x | x2 | whole
 
 fn Escape.after(self, byte: u8) -> Escape {
   match (self, byte) {
@@ -18,6 +18,9 @@ fn Escape.after(self, byte: u8) -> Escape {
     (_, '%') => :lacks_hex_digits(2)
     (:backslash, 'n' | 'r' | 't') => :whole
     (:backslash, 'u') => :lacks_hex_digits(4)
+    (:backslash, 'x') => :x
+    (:x, '2') => :x2
+    (:x2, '2') => :whole
     (:lacks_hex_digits(count), '0'..='9' | 'a'..='f' | 'A'..='F') => {
       if count > 1 { :lacks_hex_digits(count - 1) } else { :whole }
     }

@@ -15,6 +15,9 @@ test "a token may start after a colour code" {
 }
 
 test "a token may start after a whole escape" {
-  expect is_boundary_after(each(`a\n`, `\r`, `\\t`, `\u003D`, `\uabcd`, "%3d", "%%Fa", `%3\n`))
+  expect is_boundary_after(
+    each(`a\n`, `\r`, `\\t`, `\u003D`, `\uabcd`, "%3d", "%%Fa", `%3\n`, `\x22`)
+  )
   expect not is_boundary_after(each(`\N`, `\nn`, `\u03d`, `\u0003d`, `\U003d`, "%3", "%3g", "%3dd"))
+  expect not is_boundary_after(each(`\x2`, `\x27`, `\x222`, `\x5C`, `\X22`, "x22"))
 }

@@ -5,6 +5,7 @@ part proofs/card
 
 import ../report { Report }
 import ../rules/card as rules
+import ./spelling { Spelling, spelling_after }
 
 type Digit = Int where 0 <= it <= 9
 
@@ -60,6 +61,8 @@ pub type Cards {
   group_size: Size = 0,
   // Whether this group comes straight after a digit and a ".", and so can't start a card.
   is_fraction: Bool = false,
+  // A card may also start partway through a group, if that's after a spelled quote.
+  spelling: Spelling = :outside,
 }
   claim every candidate in @candidates { candidate.size <= @doubt }
 
@@ -94,6 +97,7 @@ pub fn Cards.skip(edit self, text: [u8], before: ProofOnly<List<u8>>) {
 
   proof if @has_read(before) and @is_at_rest() and is_quiet(text) { quiet_text(self, before, text) }
   if not text.is_empty() { @is_fraction = text.last_items(2) is ['0'..='9', '.'] }
+  @spelling.skip(text)
 }
 
 // `before` is all that has been read so far. Only the proofs look at it.
@@ -115,6 +119,7 @@ pub fn Cards.read(edit self, byte: u8, before: ProofOnly<List<u8>>) -> Report {
     @end_group(byte, before)
   }
 
+  @spelling = spelling_after(@spelling, byte)
   @doubt = grow(edit @candidates, proof_only(before + [byte]))
   Report { ..report, doubt: @doubt }
 }
@@ -127,13 +132,17 @@ fn Cards.report_card(self, size: Size) -> Report {
   Report { partly_secret_before: size, spared: if @group_size >= 4 { 4 } else { 5 } }
 }
 
+fn Cards.may_start_here(self) -> Bool {
+  (@group_size == 0 and not @is_fraction) or @spelling is :quote
+}
+
 fn Cards.add_digit(edit self, digit: Digit, before: ProofOnly<List<u8>>) {
   spec text = before + [u8(digit + '0')]
   claim if (old self).has_read(before) {
     are_candidates(@candidates, text, 1, rules.counted_to(before)) and @knows_group(text)
   }
 
-  if @group_size == 0 and not @is_fraction { @candidates.push(Candidate { first_digit: digit }) }
+  if @may_start_here() { @candidates.push(Candidate { first_digit: digit }) }
   @group_size += 1
   spec opened = @candidates
   @candidates.retain(candidate => candidate.has_room())
@@ -189,7 +198,7 @@ fn Cards.end_group(edit self, byte: u8, before: ProofOnly<List<u8>>) {
 
   proof after_byte(before, byte)
   if byte is ' ' | '-' and @group_size >= min_group_size {
-    @candidates.retain(candidate => candidate.has_room())
+    @candidates.retain(candidate => candidate.has_room() and candidate.digits >= min_group_size)
   } else {
     @candidates.clear()
   }

@@ -1,6 +1,7 @@
 // What a card is, as NOTES.md has it. This shares no code with the recognizer.
 
 import ../report { Ruling }
+import ./spelling { ends_in_spelled_quote }
 
 // A card is settled by the byte after it, unless that's another digit.
 pub spec fn ruling(before: [u8], byte: u8, shows_last_four: Bool) -> Ruling {
@@ -36,7 +37,7 @@ pub spec fn is_card(text: [u8], start: Int) -> Bool {
 // Whether the text from `start` on has a card's form so far, and not too many digits.
 pub spec fn may_become_card(text: [u8], start: Int) -> Bool {
   starts_number(text, start)
-    and (every at in start..text.size { is_digit_at(text, at) or joins_groups(text, at) })
+    and (every at in start..text.size { is_digit_at(text, at) or joins_groups(text, start, at) })
     and digit_count(text[start..]) + Int(not is_digit_at(text, text.size - 1))
       <= most_digits(text[start])
 }
@@ -44,15 +45,19 @@ pub spec fn may_become_card(text: [u8], start: Int) -> Bool {
 pub spec fn is_digit_at(text: [u8], at: Int) -> Bool { 0 <= at < text.size and text[at].is_digit() }
 
 pub spec fn starts_number(text: [u8], at: Int) -> Bool {
-  is_digit_at(text, at) and not is_digit_at(text, at - 1) and not follows_point(text, at)
+  is_digit_at(text, at)
+    and (ends_in_spelled_quote(text[..at])
+      or not (is_digit_at(text, at - 1) or follows_point(text, at)))
 }
 
 pub spec fn follows_point(text: [u8], at: Int) -> Bool {
   text.get(at - 1) == '.' and is_digit_at(text, at - 2)
 }
 
-spec fn joins_groups(text: [u8], at: Int) -> Bool {
-  text.get(at) is some(' ' | '-') and every digit in at - 4..at { is_digit_at(text, digit) }
+spec fn joins_groups(text: [u8], start: Int, at: Int) -> Bool {
+  text.get(at) is some(' ' | '-')
+    and start <= at - 4
+    and every digit in at - 4..at { is_digit_at(text, digit) }
 }
 
 pub spec fn digit_count(written: [u8]) -> Int { written.count(byte => byte.is_digit()) }

@@ -1,8 +1,17 @@
 import ../masker { Counts }
-import ./helpers { counted, masked }
+import ./helpers { counted, expect_unchanged, masked }
 
 test "a card or a shaped token may start straight after a spelled quote" {
   text = `\x224012888888881881\x22,\u00225555555555554444\u0022,\x22ghp_a1B2c3D4e5F6g7H8i9J0\x22`
   expect masked(text + "\n") == `\x22█\x22,\u0022█\u0022,\x22█\x22` + "\n"
   expect counted(text + "\n") == Counts { cards: 2, shaped_tokens: 1 }
+}
+
+test "the spelling's own digits aren't part of such a card's first group" {
+  expect masked(`\x224012 8888 8888 1881`) == `\x22█`
+  expect_unchanged(each(`\x2240 1288 8888 881881`, `\u0022401 2888 8888 81881`))
+}
+
+test "no other escape lets a card start among its digits" {
+  expect_unchanged(each(`\x27`, `\u0027`, "x22", `\X22`, `\x221`) + "4012888888881881")
 }

@@ -1,0 +1,25 @@
+// Follows the ways that a log spells out a quote or a backslash: `\x22`, `\u0022` and `\x5C`.
+
+// How much of one the stream ends with. The last two are whole.
+pub type Spelling = outside | begun | x | x2 | x5 | u | u0 | u00 | u002 | quote | backslash
+
+const longest = `\u0022`.size
+
+pub table spelling_after(spelling: Spelling, byte: u8) -> Spelling {
+  _            | '\\' => :begun
+  :begun       | 'x'  => :x
+  :x           | '2'  => :x2
+  :x           | '5'  => :x5
+  :begun       | 'u'  => :u
+  :u           | '0'  => :u0
+  :u0          | '0'  => :u00
+  :u00         | '2'  => :u002
+  :x2 or :u002 | '2'  => :quote
+  :x5          | 'C'  => :backslash
+  _            | _    => :outside
+}
+
+// Reads a run of bytes. Only the last few matter.
+pub fn Spelling.skip(edit self, text: [u8]) {
+  for byte in text.last_items(longest) { self = spelling_after(self, byte) }
+}
