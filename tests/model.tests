@@ -67,6 +67,9 @@ fn run_start(text: [u8], to: Int, belongs: fn(u8) -> Bool) -> Int {
 }
 
 const spelled_quotes = [`\x22`, `\u0022`]
+const spellings = [`\x22`, `\u0022`, `\x5C`]
+
+fn has_spelled_quote(text: [u8]) -> Bool { spelled_quotes.any(quote => text.contains(quote)) }
 
 fn ends_with_spelled_quote(text: [u8]) -> Bool {
   spelled_quotes.any(quote => text.ends_with(quote))
@@ -215,7 +218,9 @@ pub fn field_values(text: [u8], follows_later_brackets: Bool = true) -> List<Fin
   var found = List<Find>(), open_ends = List<Int>()
   for at, separator in text {
     if separator is not '=' | ':' { continue }
-    name_end = gap_start(text, at)
+    spelled_start = gap_start(text, at, spellings)
+    is_spelled = has_spelled_quote(text[spelled_start..at])
+    name_end = if is_spelled { spelled_start } else { gap_start(text, at, []) }
     name_start = start_of_name(text[..name_end])
     name = text[name_start..name_end]
     letters = name.filter(byte => byte.is_letter()).lower_ascii()
@@ -227,7 +232,7 @@ pub fn field_values(text: [u8], follows_later_brackets: Bool = true) -> List<Fin
       or after_dots.contains("password_")
     if not is_token and not is_password { continue }
 
-    is_quoted = text[name_end..at].any(byte => is_quote(byte))
+    is_quoted = is_spelled or text[name_end..at].any(byte => is_quote(byte))
     is_query = separator == '=' and not is_quoted and is_one_of(text, name_start - 1, "?&")
     stops = if is_query { "&" } else if separator == ':' and is_quoted { ",}]" } else { "" }
     line = text[..run_end(text, at, byte => byte is not '\n' | '\r')]
@@ -302,10 +307,15 @@ fn code_end(text: [u8], at: Int) -> Int? {
 }
 
 // Where the blanks, quotes, colour codes and the like that come before a separator start.
-fn gap_start(text: [u8], separator: Int) -> Int {
+fn gap_start(text: [u8], separator: Int, allowed: [Str]) -> Int {
   var at = separator
   loop {
     at = run_start(text, at, byte => "\"' \t\\]".bytes.has(byte))
+    if allowed.first_where(spelling => text[..at].ends_with(spelling)) is some(spelling) {
+      at -= spelling.size
+      continue
+    }
+
     escape = text[..at].find_last(27) else return at
     if code_end(text, escape) != at { return at }
     at = escape
@@ -322,6 +332,10 @@ fn written_value(line: [u8], gap: [u8], after_separator: Int, rules: Rules) -> (
     place: after_separator + at,
   })
 
+  if has_spelled_quote(gap) or opens_with_spelling(line, letters) {
+    letters = unspelled(line, letters)
+  }
+
   letters = without_codes(letters)
   if gap.contains(`""`) { letters = undoubled(line, letters) }
 
@@ -332,6 +346,45 @@ fn written_value(line: [u8], gap: [u8], after_separator: Int, rules: Rules) -> (
   is_bare = not is_one_of(plain, start - 1, "\"'")
   is_unfinished = start == plain.size or (is_bare and is_block_marker(plain[start..last]))
   (places[start], places[last], is_unfinished)
+}
+
+// What's left of the letters once the value or its opening quote has come.
+fn from_opening(letters: [Letter]) -> List<Letter> {
+  plain = without_codes(letters)
+  copy plain[before_value_size(plain.map(letter => letter.byte))..]
+}
+
+fn opens_with_spelling(line: [u8], letters: [Letter]) -> Bool {
+  var at = (from_opening(letters).first() else return false).place - 1
+  while line[at..].starts_with(`\`) {
+    if spelled_quotes.any(quote => line[at..].starts_with(quote)) { return true }
+    at += if line[at..].starts_with(`\x5C`) { 4 } else { 1 }
+  }
+
+  false
+}
+
+// Each spelled quote becomes `\"` and each `\x5C` becomes `\\`, unless it's the string's own text.
+fn unspelled(line: [u8], letters: [Letter]) -> List<Letter> {
+  var kept = List<Letter>(), at = 0
+  while letters.get(at) is some(letter) {
+    kept.push(letter)
+    at += 1
+    spelling = spellings.first_where(each => line[letter.place..].starts_with(each)) else continue
+    if ends_with_own_backslash(without_codes(kept).map(other => other.byte)) { continue }
+
+    kept.push(Letter { byte: if spelling == `\x5C` { '\\' } else { '"' }, place: letter.place + 1 })
+    at += spelling.size - 1
+  }
+
+  kept
+}
+
+// Whether a value that opens with `"` ends with a whole number of backslashes at its own depth.
+fn ends_with_own_backslash(so_far: [u8]) -> Bool {
+  opening = before_value_size(so_far)
+  is_one_of(so_far, opening, `"`)
+    and backslashes_before(so_far, so_far.size) % (2 * backslashes_before(so_far, opening) + 2) == 0
 }
 
 // Leaves out the colour codes that come before the value.
@@ -370,9 +423,11 @@ fn is_block_marker(value: [u8]) -> Bool {
 }
 
 // Whether a value or its opening quote could still come after this text.
-fn is_before_value(text: [u8]) -> Bool {
+fn is_before_value(text: [u8]) -> Bool { before_value_size(text) == text.size }
+
+fn before_value_size(text: [u8]) -> Int {
   blanks_end = run_end(text, Int(is_one_of(text, 0, "=>")), byte => byte is ' ' | '\t')
-  text[blanks_end..].all(byte => byte == '\\')
+  run_end(text, blanks_end, byte => byte == '\\')
 }
 
 fn is_alphanumeric(byte: u8) -> Bool { byte.is_letter() or byte.is_digit() }

@@ -111,6 +111,8 @@ const vocabularies: List<List<Text>> = [
   ["pwd=", "token=", "pwd=b", "b", "u", "(", ")", "\{", "'", "'", `"`, `\`, ",", " ", "a"],
   [`pwd=\"`, `pwd=\'`, `pwd=\\'`, `pwd=\\\"`, `\"`, `\'`, `\'`, `\\`, `\`, `"`, "'", "!", "a"],
   [`pwd"":`, `token""=`, `pwd"":""`, `""`, `""`, `"`, "'", `\`, " ", ",", "[", "]", "|", "b", "!"],
+  ["pwd", "token", "pwd=", `\x22`, `\u0022`, `\x5C`, `\x22:`, `\x2`, `\u`, `\`, `"`, ":", " ", "a"],
+  [`pwd=\x22`, `pwd\u0022:`, `pwd=\x5C`, `\x22`, `\x5C`, `\x5`, `\\`, `\`, `"`, "'", ",", "[", "|"],
   ["ghp_", "sk-", "ant-", "sk_live_", "AIza", "g", "a1B2c3D4e", "a1B2c3D4e5", "_", "-", ".", " "],
   ["xoxb-a1B2c3D4e5F6g7H8i9J0 ", `\`, `\u0`, "n", "x2", "2", "%", "3", "0D", "\u{1b}[", ";", "m"],
   [`\x22`, `\u0022`, `\x`, `\u00`, `\`, "x", "2", "22", "4", "42 ", "4242 ", "4242424242424242"],
