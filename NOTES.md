@@ -14,6 +14,7 @@
 8. A shape or an added prefix only ever finds more. Every byte that's found to be secret without it still is, and the five other kinds of secret are counted the same.
 9. The error for a refused prefix never holds its text.
 10. Showing a card's last four digits lets out nothing else, and the six kinds of secret are counted the same.
+11. Whatever printable characters a password has, none of it gets out if it's a sensitive field's string in valid JSON that's then put in a JSON string or a CSV cell, or has its quotes spelled `\x22` or `\u0022`.
 
 ## Other rules
 Where text can be read two ways, these lean toward masking more.
@@ -30,13 +31,15 @@ Where text can be read two ways, these lean toward masking more.
   - Passwords: password, passwords, passwordconfirmation, passwordhash, passwd, passphrase, pwd and pass. But a name isn't sensitive if it ends with the whole word bypass or compass, as `cacheBypass` does and `STANDBY_PASS` doesn't. Words are runs of letters, and a capital after a small letter starts one.
   - Tokens: token, secret, secrets, secretkey, secretkeybase, apikey, apikeys, accesskey, privatekey, encryptionkey, signingkey, credential, credentials, sessionid, and the headers authorization and cookie.
 - A name that's not otherwise sensitive is a password's if it has `password_`, in any mix of cases, with no `.` anywhere after that. So `password_policy` is masked, and `password_reset.log:42` isn't.
-- It's followed by `=` or `:`, perhaps after quotes, backslashes, blanks or `]`. An `=` or `>` just after that is part of the separator if a blank or a quote follows. So `--password hunter2`, XML elements and percent-encoded names are missed.
+- It's followed by `=` or `:`, perhaps after quotes, backslashes, blanks or `]`. A quote there may be spelled `\x22` or `\u0022`, and if one is, a backslash may be `\x5C`. An `=` or `>` just after that is part of the separator if a blank or a quote follows. So `--password hunter2`, XML elements and percent-encoded names are missed.
 - A colour code ends a name, so `pass␛[0mword=a` is missed. A code between a `?` or `&` and a name makes it an ordinary field, whose value doesn't end at `&`.
 
 **Field values**
 - A value starts after any blanks. An empty one isn't a find. In `password= user=ann`, the value is `user=ann`.
 - What starts like a colour code before a value is in doubt until its `m`. If it's broken off, as `␛[2K` is, it's the start of a bare value. A code after a `>`, `=` or backslash that turns out to start the value is part of the value.
 - A quoted value keeps its quotes, which may be escaped to any depth. A quote doesn't close it if it's escaped further, doubled, or followed by a letter or digit. Nor does a `'` that has backslashes or `"` and then another `'` after it, which is how a shell writes an apostrophe: `'it'\''s'`. Both hold at any depth, so long as the second quote isn't escaped less than the value's own: `\"a\"\"b\"` is one value, and `\"a\"` ends before a plain `"`.
+- A field that has `\x22` or `\u0022` between its name and its `=` or `:`, or opening its value, is read as if each were `\"`, and each `\x5C` were `\\`. So `\x5C\x22` may open a value too. The capital `C` matters.
+- But in such a field's double-quoted strings, a spelling is plain text if its backslash completes an escaped one of the string, as in `\u0022a\\\\x5C\u0022`. Otherwise a password could close its own string, against rule 11.
 - If `""` stands between a name and its `=` or `:`, as in a CSV cell, the field is read as if each `""` were one quote and a lone `"` were ordinary text. But a value that opens with a lone `"` is read as any other is.
 - A bare value ends at a blank, unless it's a header's. It also ends at `&` if its name follows `?` or `&`, and at `,`, `}` or `]` if its name is quoted and followed by `:`. A bare JSON value such as `null` gets a mask with no quotes.
 - If a token field's bare value starts with the word `Bearer`, `Basic` or `Token`, in any mix of cases, and a blank follows, it goes on through those blanks and then ends as a bare value does. The word may touch a `=>` or `:=`, and colour codes may come after it and among the blanks. All of that is masked even if no token follows. A password field's value doesn't go on. Only `Bearer` starts a shape.

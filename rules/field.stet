@@ -14,15 +14,8 @@ pub spec fn ruling(before: [u8], byte: u8) -> Ruling {
 }
 
 pub spec fn merged(readers: [Reader], byte: u8) -> Ruling {
-  claim result.partly_secret_before == 0 and result.spared == 0
-
   last = readers.last() else return Ruling {}
-  report = last.report_on(byte)
-  merged(readers[..readers.size - 1], byte).merged(Ruling {
-    is_secret: report.is_secret,
-    secret_before: report.secret_before,
-    doubt: report.doubt,
-  })
+  merged(readers[..readers.size - 1], byte).merged(last.report_on(byte).as_ruling())
 }
 
 // A value is counted when its first byte turns out to be secret.
@@ -32,10 +25,7 @@ pub spec fn newly_counted(before: [u8], byte: u8, kind: Kind) -> Int {
 }
 
 pub spec fn is_newly_counted(reader: Reader, byte: u8, kind: Kind) -> Bool {
-  report = reader.report_on(byte)
-  reader.value.field.kind == kind
-    and (report.is_secret or report.secret_before > 0)
-    and not reader.has_secret
+  reader.value.field.kind == kind and reader.report_on(byte).has_secret() and not reader.has_secret
 }
 
 pub spec fn open_values(text: [u8]) -> [Reader] {

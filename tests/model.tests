@@ -332,13 +332,12 @@ fn written_value(line: [u8], gap: [u8], after_separator: Int, rules: Rules) -> (
     place: after_separator + at,
   })
 
+  is_doubled = gap.contains(`""`)
   if has_spelled_quote(gap) or opens_with_spelling(line, letters) {
-    letters = unspelled(line, letters)
+    letters = unspelled(line, letters, is_doubled)
   }
 
-  letters = without_codes(letters)
-  if gap.contains(`""`) { letters = undoubled(line, letters) }
-
+  letters = as_read(line, letters, is_doubled)
   plain = letters.map(letter => letter.byte)
   places = letters.map(letter => letter.place) + [line.size]
   (start, end) = value(plain, rules)
@@ -365,13 +364,15 @@ fn opens_with_spelling(line: [u8], letters: [Letter]) -> Bool {
 }
 
 // Each spelled quote becomes `\"` and each `\x5C` becomes `\\`, unless it's the string's own text.
-fn unspelled(line: [u8], letters: [Letter]) -> List<Letter> {
+fn unspelled(line: [u8], letters: [Letter], is_doubled: Bool) -> List<Letter> {
   var kept = List<Letter>(), at = 0
   while letters.get(at) is some(letter) {
     kept.push(letter)
     at += 1
     spelling = spellings.first_where(each => line[letter.place..].starts_with(each)) else continue
-    if ends_with_own_backslash(without_codes(kept).map(other => other.byte)) { continue }
+    if ends_with_own_backslash(as_read(line, kept, is_doubled).map(other => other.byte)) {
+      continue
+    }
 
     kept.push(Letter { byte: if spelling == `\x5C` { '\\' } else { '"' }, place: letter.place + 1 })
     at += spelling.size - 1
@@ -380,11 +381,23 @@ fn unspelled(line: [u8], letters: [Letter]) -> List<Letter> {
   kept
 }
 
-// Whether a value that opens with `"` ends with a whole number of backslashes at its own depth.
+// Whether a value so far is in a `"` string, and ends with a whole number of its backslashes.
 fn ends_with_own_backslash(so_far: [u8]) -> Bool {
-  opening = before_value_size(so_far)
-  is_one_of(so_far, opening, `"`)
+  var opening = before_value_size(so_far)
+  if not is_one_of(so_far, opening, "\"'") {
+    loop {
+      opening = run_end(so_far, opening, byte => not is_quote(byte))
+      if opening == so_far.size { return false }
+      opening = 1 + (closing_quote(so_far, opening, opening) else break)
+    }
+  }
+
+  so_far[opening] == '"'
     and backslashes_before(so_far, so_far.size) % (2 * backslashes_before(so_far, opening) + 2) == 0
+}
+
+fn as_read(line: [u8], letters: [Letter], is_doubled: Bool) -> List<Letter> {
+  if is_doubled { undoubled(line, without_codes(letters)) } else { without_codes(letters) }
 }
 
 // Leaves out the colour codes that come before the value.

@@ -178,6 +178,21 @@ test "the text and the counts are the model's, wherever the chunks are cut" (see
   }
 }
 
+// Each field is made of just a few kinds of piece, so that rare orders of them come up.
+test "the model agrees on a field that mixes the ways to write a quote" (seed: Int) {
+  names = `pwd= pwd: token"": token\x22: pwd\u0022= pwd""\x22: pwd\x5C\x22\x5C: pwd`.words().list()
+  quotes = `\x22 \u0022 \x5C \ \\ " "" ' \' \"`.words().list()
+  others = "\\x;\\x2;\\u;\\u00;2;C;b; ;,;[;];|;>;:;!;\u{1b}[m;\u{1b};\n a".split(';').list()
+  var rng = random.new(seed)
+  for _ in 0..4 * streams_per_seed {
+    var pieces = List<Str>(), text: Text = names[rng.below(names.size)]
+    for _ in 0..=rng.below(4) { pieces.push(quotes[rng.below(quotes.size)]) }
+    for _ in 0..rng.below(4) { pieces.push(others[rng.below(others.size)]) }
+    for _ in 0..rng.below(14) { text.add(pieces[rng.below(pieces.size)]) }
+    expect (text, run_in_chunks(text, 4096, edit rng)) == (text, modeled(text))
+  }
+}
+
 test "the model agrees on a line with about 16 open values" {
   text = each(`pwd=\"`, "token=", "pwd: !").repeat(each(15..36)) + each("", `\" ok`, "\n a")
   expect run([text.bytes]) == modeled(text)
