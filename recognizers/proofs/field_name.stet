@@ -124,7 +124,7 @@ pub spec fn is_harmless(text: [u8]) -> Bool {
 spec fn has_known_tail(letters: [u8]) -> Bool { is_known_tail.get(packed(letters)) == true }
 
 spec fn is_all_name(text: [u8]) -> Bool {
-  every byte in text { byte.is_letter() or filler.has(byte) }
+  every byte in text { byte.is_letter() or is_filler(byte) }
 }
 
 // The letters among the letters and filler that the text ends with, in lower case.
@@ -133,7 +133,7 @@ spec fn last_letters(text: [u8]) -> [u8] {
   before = last_letters(text[..text.size - 1])
   if byte.is_letter() {
     before + [byte.lower_ascii()]
-  } else if filler.has(byte) {
+  } else if is_filler(byte) {
     before
   } else {
     []
@@ -164,7 +164,7 @@ proof fn letters_from(text: [u8], at: Int) {
   spec letters = (if byte.is_letter() { [byte.lower_ascii()] } else { [] }) + later
   claim last_letters(text[at..]) == letters
   claim last_letters(text)
-    == if byte.is_letter() or filler.has(byte) { last_letters(text[..at]) + letters } else { later }
+    == if byte.is_letter() or is_filler(byte) { last_letters(text[..at]) + letters } else { later }
 
   letters_of_both([byte], text[at + 1..])
   letters_of_both(text[..at + 1], text[at + 1..])
