@@ -315,7 +315,7 @@ pub proof fn hides_word(
   end: Int,
   options: Options,
 ) {
-  require has_field(text, separator, start), start < end <= min(text.size, 1 << 56)
+  require has_field(text, separator, start), start < end <= text.size
   require text[start] is not '=' | '>' | 27
   require every at in start..end {
     text[at] is not ' ' | '\t' | '\r' | '\n' | '"' | '\'' | '\\' | '&' | ',' | '}' | ']'

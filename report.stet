@@ -33,6 +33,8 @@ pub spec fn Report.follows(self, doubt: Int, byte: u8) -> Bool {
   @finds_within(doubt) and @doubt <= doubt + 1 and (byte != '\n' or @doubt == 0)
 }
 
+pub spec fn Report.spares_nothing(self) -> Bool { @partly_secret_before == 0 and @spared == 0 }
+
 pub spec fn Report.finds_within(self, doubt: Int) -> Bool {
   @secret_before <= doubt and @partly_secret_before <= doubt
 }

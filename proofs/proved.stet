@@ -73,7 +73,6 @@ proof fn word_stays(front: [u8], name: [u8]) {
 
 proof fn value_takes_byte(text: [u8], at: Int, place: Place, next: Place, options: Options) {
   require 0 <= at < text.size, has_value_at(text[..at], place), place.leads_to(text[at], next)
-  require place is not :in_word or at < 1 << 56
   claim has_value_at(text[..at + 1], next)
     and if place.is_secret(next) { is_found(text, at, options) }
 
@@ -103,7 +102,6 @@ proof fn found_in_value(
 ) {
   require 0 <= start <= end <= text.size, has_value_at(text[..start], first)
   require first.is_secret(place), place.is_secret(place)
-  require (first is not :in_word and place is not :in_word) or end <= 1 << 56
   require every at in start..end {
     (if at == start { first } else { place }).leads_to(text[at], place)
   }

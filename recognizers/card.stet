@@ -5,7 +5,8 @@ part proofs/card
 
 import ../report { Report }
 import ../rules/card as rules
-import ./spelling { Spelling, spelling_after }
+import ./spelling { Spelling, spelling_after, spelling_in }
+import ../rules/spelling as spellings { ends_in_spelled_quote }
 
 type Digit = Int where 0 <= it <= 9
 
@@ -46,6 +47,9 @@ fn Candidate.is_card(self) -> Bool {
 }
 
 fn Candidate.has_room(self) -> Bool { @digits < lengths(@first_digit).1 }
+
+// Whether another group may follow. One that began after a spelled quote has less than its group.
+fn Candidate.may_go_on(self) -> Bool { @has_room() and @digits >= min_group_size }
 
 fn Candidate.add_digit(edit self, digit: Digit) {
   @digits += 1
@@ -97,7 +101,7 @@ pub fn Cards.skip(edit self, text: [u8], before: ProofOnly<List<u8>>) {
 
   proof if @has_read(before) and @is_at_rest() and is_quiet(text) { quiet_text(self, before, text) }
   if not text.is_empty() { @is_fraction = text.last_items(2) is ['0'..='9', '.'] }
-  @spelling.skip(text)
+  @spelling.skip(text, before)
 }
 
 // `before` is all that has been read so far. Only the proofs look at it.
@@ -111,6 +115,7 @@ pub fn Cards.read(edit self, byte: u8, before: ProofOnly<List<u8>>) -> Report {
 
   proof after_byte(before, byte)
   proof last_four_fit(before)
+  proof spelling.after_byte(before, byte)
   var report = Report {}
   if byte.is_digit() {
     @add_digit(Int(byte) - '0', before)
@@ -198,7 +203,11 @@ fn Cards.end_group(edit self, byte: u8, before: ProofOnly<List<u8>>) {
 
   proof after_byte(before, byte)
   if byte is ' ' | '-' and @group_size >= min_group_size {
-    @candidates.retain(candidate => candidate.has_room() and candidate.digits >= min_group_size)
+    @candidates.retain(candidate => candidate.may_go_on())
+    proof if (old self).knows_group(before)
+        and are_candidates(old @candidates, before, 0, counted_to) {
+      after_joint(old @candidates, @candidates, before, byte, counted_to)
+    }
   } else {
     @candidates.clear()
   }

@@ -30,6 +30,8 @@ fn Reader.read(edit self, byte: u8) -> Report {
   claim result.follows(old @doubt, byte) and @doubt == result.doubt
   claim @has_secret == (old @has_secret or result.has_secret())
   claim @value.field == old @value.field
+  claim byte == '\\' or @value.raw_backslashes == 0
+  claim old @value.raw_backslashes > 0 or result.spares_nothing()
 
   backslashes = min(@value.raw_backslashes, @doubt)
   report = match @value.read(byte) {
@@ -42,9 +44,9 @@ fn Reader.read(edit self, byte: u8) -> Report {
     :after_secret => Report { secret_before: @doubt }
     :doubtful_after_secret if backslashes == 0 => Report { secret_before: @doubt, doubt: 1 }
     :doubtful_after_secret => {
-      var doubt = backslashes
-      doubt += 1
-      Report { partly_secret_before: @doubt, spared: backslashes, doubt }
+      size = replace(edit @doubt, backslashes)
+      @doubt += 1
+      Report { partly_secret_before: size, spared: backslashes, doubt: @doubt }
     }
   }
 
@@ -119,6 +121,8 @@ fn Fields.read_values(edit self, byte: u8, before: ProofOnly<List<u8>>) -> Repor
     == old @passwords + readers.count(each => rules.is_newly_counted(each, byte, :password))
   claim @tokens == old @tokens + readers.count(each => rules.is_newly_counted(each, byte, :token))
   claim @readers == moved.filter(reader => not reader.value.is_over())
+  claim byte == '\\' or have_no_backslash(@readers)
+  claim if have_no_backslash(readers) { result.spares_nothing() }
   claim if (old @later_lines).describes(carried) {
     @later_lines.describes(carried + rules.unfinished(moved, @indent.size))
   }
@@ -127,6 +131,8 @@ fn Fields.read_values(edit self, byte: u8, before: ProofOnly<List<u8>>) -> Repor
   for at, edit reader in @readers {
     invariant every i in 0..at { @readers[i] == readers[i].after(byte) }
     invariant report.as_ruling() == rules.merged(readers[..at], byte)
+    invariant byte == '\\' or have_no_backslash(@readers[..at])
+    invariant if have_no_backslash(readers) { report.spares_nothing() }
     invariant @passwords
       == old @passwords + readers[..at].count(each => rules.is_newly_counted(each, byte, :password))
     invariant @tokens

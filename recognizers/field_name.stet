@@ -4,7 +4,8 @@ part proofs/field_name
 
 import ../rules/field_name as rules
 import ./colour { Code, code_after }
-import ./spelling { Spelling, spelling_after }
+import ./spelling { Spelling, spelling_after, spelling_in }
+import ../rules/spelling as spellings { ends_in_spelling }
 
 pub type Kind = password | token
 
@@ -117,6 +118,8 @@ pub fn may_end(text: [u8], at: Size) -> Bool {
 
 // False only if what comes before the gap at the text's end is seen not to be a spelling.
 fn may_end_in_spelling(text: [u8]) -> Bool {
+  claim result == may_be_spelled(text)
+
   last = text.find_last_where(byte => not is_gap(byte)) else return true
   last == 0 or (text[last - 1], text[last]) is ('2', '2') | ('5', 'C')
 }
@@ -169,6 +172,8 @@ pub inline fn Name.read(edit self, byte: u8, before: ProofOnly<List<u8>>) -> Fie
 
   proof after_byte(before, byte)
   proof part_after_byte(before, byte)
+  proof gap_after_byte(before, byte)
+  proof spelling.is_whole(rules.before_gap(before))
   previous = replace(edit @last_byte, byte)
   if @code is not :outside {
     if code_after(@code, byte) is some(code) {
@@ -278,10 +283,11 @@ fn Name.restart(edit self, syntax: Syntax) {
 
 fn Name.field(self, separator: u8, before: ProofOnly<List<u8>>) -> Field? {
   proved require separator is '=' | ':'
-  claim if @describes(before) { result == rules.field_after(before, separator) }
+  claim if @describes(before) { result == rules.field_through_spellings(before, separator) }
 
   proof if @describes(before) {
     same_endings(@letters, rules.name_letters(rules.before_gap(before)))
+    spelling.is_whole(rules.before_gap(before))
   }
 
   has_colon = separator == ':'

@@ -4,6 +4,7 @@ part of card
 pub spec fn Cards.has_read(self, text: [u8]) -> Bool {
   @doubt == rules.doubt(text)
     and @knows_group(text)
+    and @spelling == spelling_in(text)
     and are_candidates(@candidates, text, 0, rules.counted_to(text))
 }
 
@@ -48,19 +49,24 @@ spec fn Candidate.describes(self, text: [u8], start: Int, counted_to: Int) -> Bo
     and @overlaps_counted_card == (start < counted_to)
 }
 
+spec fn may_start_after(text: [u8]) -> Bool {
+  (last_digits(text) == 0 and not rules.follows_point(text, text.size))
+    or ends_in_spelled_quote(text)
+}
+
 // How one more byte changes what the rules say of each start.
 proof fn after_byte(before: [u8], byte: u8) {
   spec text = before + [byte]
   claim last_digits(text) == if byte.is_digit() { last_digits(before) + 1 } else { 0 }
-  claim rules.may_become_card(text, before.size)
-    == (byte is '1'..='9'
-      and last_digits(before) == 0
-      and not rules.follows_point(before, before.size))
+  claim rules.may_become_card(text, before.size) == (byte is '1'..='9' and may_start_after(before))
   claim every start in 0..before.size {
     rules.may_become_card(text, start)
       == (rules.may_become_card(before, start)
         and rules.digit_count(before[start..]) < rules.most_digits(before[start])
-        and (byte.is_digit() or (byte is ' ' | '-' and last_digits(before) >= 4)))
+        and (byte.is_digit()
+          or (byte is ' ' | '-'
+            and last_digits(before) >= 4
+            and rules.digit_count(before[start..]) >= 4)))
   }
 
   claim every start in 0..=before.size { text[start..] == before[start..] + [byte] }
@@ -99,9 +105,7 @@ proof fn describes_after_digit(
 ) {
   require candidate.is_after_digit(earlier, digit), earlier.has_room(), counted_to <= before.size
   require earlier.describes(before, before.size - earlier.size, counted_to)
-    or (earlier == Candidate { first_digit: digit }
-      and last_digits(before) == 0
-      and not rules.follows_point(before, before.size))
+    or (earlier == Candidate { first_digit: digit } and may_start_after(before))
   claim candidate.describes(before + [u8(digit + '0')], before.size - candidate.size, counted_to)
 }
 
@@ -116,11 +120,7 @@ proof fn after_digit(
   require cards.has_read(before)
   require opened
     == cards.candidates
-      + if cards.group_size == 0 and not cards.is_fraction {
-        [Candidate { first_digit: digit }]
-      } else {
-        []
-      }
+      + if cards.may_start_here() { [Candidate { first_digit: digit }] } else { [] }
 
   require kept == opened.filter(candidate => candidate.has_room())
   require added.size == kept.size,
@@ -130,6 +130,7 @@ proof fn after_digit(
   spec text = before + [u8(digit + '0')]
   spec counted_to = rules.counted_to(before)
   after_byte(before, u8(digit + '0'))
+  spelling.is_whole(before)
   prove is_oldest_first(opened)
   prove is_oldest_first(kept)
   prove every i in 0..kept.size {
@@ -149,6 +150,35 @@ proof fn after_digit(
   prove every start in 0..text.size {
     if rules.may_become_card(text, start) {
       any candidate in kept { candidate.size == before.size - start }
+    }
+  }
+}
+
+proof fn after_joint(
+  earlier: [Candidate],
+  kept: [Candidate],
+  before: [u8],
+  byte: u8,
+  counted_to: Int,
+) {
+  require are_candidates(earlier, before, 0, counted_to),
+    byte is ' ' | '-',
+    last_digits(before) >= 4
+  require kept == earlier.filter(candidate => candidate.may_go_on())
+  claim are_candidates(kept, before + [byte], 1, counted_to)
+
+  spec text = before + [byte]
+  after_byte(before, byte)
+  prove is_oldest_first(kept)
+  prove every candidate in kept {
+    candidate.describes(text, before.size - candidate.size, counted_to)
+  }
+
+  prove every start in 0..text.size {
+    if rules.may_become_card(text, start) {
+      any candidate in earlier {
+        candidate.size == before.size - start and candidate.may_go_on()
+      }
     }
   }
 }

@@ -4,8 +4,13 @@ part of field
 pub spec fn Fields.has_read(self, text: [u8]) -> Bool {
   @name.has_read(text)
     and @readers == rules.open_values(text)
+    and (text.last() == '\\' or have_no_backslash(@readers))
     and @indent.has_read(text)
     and @later_lines.describes(rules.carried_values(text))
+}
+
+spec fn have_no_backslash(readers: [Reader]) -> Bool {
+  every reader in readers { reader.value.raw_backslashes == 0 }
 }
 
 // A claim can only call `read` on a copy.
@@ -50,12 +55,11 @@ proof fn line_feed_ends_readers(before: [u8]) {
 
 // Whether some open value is at this place, at the end of the text.
 pub spec fn has_value_at(text: [u8], place: Place) -> Bool {
-  any reader in rules.open_values(text) { reader.is_at(place, text.size) }
+  any reader in rules.open_values(text) { reader.is_at(place) }
 }
 
-// Each open bracket took one of the bytes that have been read, so their count can't overflow.
-spec fn Reader.is_at(self, place: Place, bytes_read: Int) -> Bool {
-  @value.is_at(place) and @value.depth() <= bytes_read and (place is not :in_gap or @doubt == 0)
+spec fn Reader.is_at(self, place: Place) -> Bool {
+  @value.is_at(place) and (place is not :in_gap or @doubt == 0)
 }
 
 pub proof fn value_opens(before: [u8], separator: u8) {
@@ -65,21 +69,20 @@ pub proof fn value_opens(before: [u8], separator: u8) {
 
 pub proof fn value_goes_on(before: [u8], byte: u8, place: Place, next: Place) {
   require has_value_at(before, place), place.leads_to(byte, next)
-  require place is not :in_word or before.size < 1 << 56
   claim has_value_at(before + [byte], next)
   claim if place.is_secret(next) { rules.ruling(before, byte).is_secret }
 
   spec readers = rules.open_values(before)
   prove (before + [byte])[..before.size] == before
-  if readers.find_where(reader => reader.is_at(place, before.size)) is some(at) {
-    reader_goes_on(readers[at], byte, place, next, before.size)
+  if readers.find_where(reader => reader.is_at(place)) is some(at) {
+    reader_goes_on(readers[at], byte, place, next)
     if place.is_secret(next) { one_secret_is_enough(readers, byte, at) }
     spec moved = readers.map(reader => reader.after(byte))
     spec open = moved.filter(reader => not reader.value.is_over())
-    prove moved[at].is_at(next, before.size + 1) and not moved[at].value.is_over()
-    prove any reader in open { reader.is_at(next, before.size + 1) }
+    prove moved[at].is_at(next) and not moved[at].value.is_over()
+    prove any reader in open { reader.is_at(next) }
     if names.field_after(before, byte) is some(field) and open.size >= max_open_values {
-      prove rules.open_values(before + [byte])[0].is_at(next, before.size + 1)
+      prove rules.open_values(before + [byte])[0].is_at(next)
     }
   }
 }
@@ -95,7 +98,7 @@ pub proof fn value_is_carried(before: [u8], byte: u8, place: Place) {
 
   spec readers = rules.open_values(before)
   spec moved = readers.map(reader => reader.after(byte))
-  if readers.find_where(reader => reader.is_at(place, before.size)) is some(at) {
+  if readers.find_where(reader => reader.is_at(place)) is some(at) {
     prove moved[at].value.is_unfinished()
     prove rules.unfinished(moved, last_indent(before)).size > 0
   }
@@ -108,15 +111,17 @@ pub proof fn value_stays_carried(before: [u8], byte: u8, indent: Int) {
   prove (before + [byte])[..before.size] == before
 }
 
-proof fn reader_goes_on(reader: Reader, byte: u8, place: Place, next: Place, bytes_read: Int) {
-  require reader.is_at(place, bytes_read), place.leads_to(byte, next)
-  require place is not :in_word or bytes_read < 1 << 56
-  claim reader.after(byte).is_at(next, bytes_read + 1)
-  claim if place.is_secret(next) { reader.report_on(byte).is_secret }
+// A claim that uses this also says that the call returns.
+spec fn Reader.finds_secret(self, byte: u8) -> Bool { @report_on(byte).is_secret }
+
+proof fn reader_goes_on(reader: Reader, byte: u8, place: Place, next: Place) {
+  require reader.is_at(place), place.leads_to(byte, next)
+  claim reader.after(byte).is_at(next)
+  claim if place.is_secret(next) { reader.finds_secret(byte) }
 }
 
 proof fn one_secret_is_enough(readers: [Reader], byte: u8, at: Int) {
-  require 0 <= at < readers.size, readers[at].report_on(byte).is_secret
+  require 0 <= at < readers.size, readers[at].finds_secret(byte)
   claim rules.merged(readers, byte).is_secret
 
   if at < readers.size - 1 { one_secret_is_enough(readers[..readers.size - 1], byte, at) }
