@@ -59,12 +59,13 @@ pub spec fn has_value_at(text: [u8], place: Place) -> Bool {
 }
 
 spec fn Reader.is_at(self, place: Place) -> Bool {
-  @value.is_at(place) and (place is not :in_gap or @doubt == 0)
+  @value.is_at(place) and (place is not :in_gap | :after_colon | :in_yaml_gap or @doubt == 0)
 }
 
 pub proof fn value_opens(before: [u8], separator: u8) {
   require names.field_after(before, separator) is not none
   claim has_value_at(before + [separator], :in_gap)
+  claim separator != ':' or has_value_at(before + [separator], :after_colon)
 }
 
 pub proof fn value_goes_on(before: [u8], byte: u8, place: Place, next: Place) {
