@@ -17,6 +17,16 @@ Text is held back only while it could still turn out to be secret, as `4111 1111
 
 **Masked JSON may no longer parse.** A bare value such as `null` gets a mask with no quotes, and `{"url":"/a?token=","n":1}` gives `{"url":"/a?token="[REDACTED]":1}`.
 
+### Other ways to write a quote
+| As in | In | Out |
+|-|-|-|
+| A JSON string | `pwd=\"ab\"\"cd\"` | `pwd=\"[REDACTED]\"` |
+| An access log | `{\x22pwd\x22:\x22a b\x22}` | `{\x22pwd\x22:\x22[REDACTED]\x22}` |
+| Some JSON loggers | `pwd=\u0022a b\u0022` | `pwd=\u0022[REDACTED]\u0022` |
+| A CSV cell | `"{""pwd"":""$a b""}"` | `"{""pwd"":""[REDACTED]""}"` |
+
+A card or a shaped token may also start straight after `\x22` or `\u0022`. A CSV cell is only known by the `""` after a name, so `a,"pwd=""$a"""` looks like an empty value, and passes.
+
 ### A card's last four digits
 To show them, run `logmask -last4`, or in Go:
 
@@ -50,6 +60,7 @@ They belong to that masker alone, and last after `Finish`. There may be up to 32
 A value that's unfinished on its line, as after `password:`, `password: |`, `"credentials": {` or `pwd: 'one`, goes on through the following lines that are indented further than its field's line. Indent is the number of leading spaces and tabs. Each such line keeps its indent and its line ending, and the rest is masked. Empty and all-blank lines pass, and the first other line ends the value. A YAML anchor, tag or comment, as in `password: !!binary |`, is masked to the end of its line, and the value goes on in the same way.
 - **Lines that aren't indented further still get out,** as when each starts with a timestamp or a colour code, or a YAML list's dashes are level with its name.
 - **An indented stack trace after `bad token:` is hidden.**
+- **So are right-aligned lines, without bound.** After `ERROR bad token: can't parse`, every line such as ` INFO ok` is hidden until one starts with no blank.
 
 ### Coloured logs
 A colour code is the escape byte (27, shown here as `␛`), `[`, any digits and `;`, and then `m`. Codes may stand between a field's name and its `=` or `:`, and between that and the value or its opening quote. They pass unchanged, and the field is read as if they weren't there, so `␛[36mpassword␛[0m=hunter2` gives `␛[36mpassword␛[0m=[REDACTED]`. Once a value has begun, a code is part of it.
@@ -63,7 +74,7 @@ It ends with the 50th line in a row that has neither key text nor a private key'
 - **A key could get out** if 50 lines in a row have no key text before it's over: if it's wrapped at fewer than 60 characters, or written in hex of one case, or if 50 other lines come between two of its own. What's left of it then passes, as it does after another key's END marker if two keys' lines are mixed. A key's short last line isn't key text, but is masked as one of the 50.
 
 ## Running it
-You need Stet, Go 1.24 or later, and a C compiler for cgo. [logmask](go/cmd/logmask/main.go) is a small shipper that writes the masked text to standard output, and the counts to standard error. Its `-hold` flag sets the holding limit, which is 4096 bytes by default.
+You need Stet, Go 1.24 or later, and a C compiler for cgo. [logmask](go/cmd/logmask/main.go) is a small shipper that writes the masked text to standard output, and the counts to standard error. Its `-hold` flag sets the holding limit, which is 4096 bytes by default. The largest limit, here or in Go, is 2^56 (72,057,594,037,927,936), so `math.MaxInt` is refused.
 
 ```sh
 stet release masker.stet --lib c -o go/masker/lib
@@ -85,7 +96,7 @@ On one core it masks about 115 MB of ordinary log lines a second, in 64 KiB chun
 For any input, chunks, limit and added prefixes, with a card's last four digits shown or not:
 - **Cuts make no difference** to the text or the counts, and nor does the skipping that makes it fast.
 - **All that the rules find is masked,** with one mask for each run of such bytes. Every other byte passes unchanged and in order, unless it's doubtful text that outgrew the limit, which is counted as an overflow. A mask is the same whatever it replaces, and nothing that has been sent turns out later to be secret.
-- **Cards, passwords in web addresses, private keys and sensitive field names are found exactly as NOTES.md says.** That includes fractions, where a key ends, and colour codes between a name and its `=` or `:`.
+- **Cards, passwords in web addresses, private keys and sensitive field names are found exactly as NOTES.md says.** That includes fractions, a card after a spelled quote, where a key ends, and colour codes and spelled quotes between a name and its `=` or `:`.
 - **Showing a card's last four digits lets out nothing else,** even under a small limit, and the six kinds are counted the same.
 - **Those digits do show,** unless an overflow, another secret or another card's mask covers them. A number after a card can make that other card by chance, so `4012888888881881 18` gives `[REDACTED]81 18`.
 - **Shapes add the bytes of their tokens to what's found, and nothing else.** No part of such a token gets out, however long it is. More prefixes only find more, and neither shapes nor prefixes change the counts of the five other kinds.
@@ -103,11 +114,13 @@ As a check on the rules themselves, it's also proved that these never get out, w
 - A sensitive field's quoted value, at least up to its next such quote, backslash or line break, if only blanks come between the `=` or `:` and the opening quote.
 - A sensitive field's bare value, at least up to its first blank, line break, quote, backslash or any of `&,}]`. Only blanks may come between the `=` or `:` and the value, and it may not start with `=`, `>` or the escape byte.
 - The lines under a sensitive field, but for their indents and endings, for as long as they're indented further than its line. After the `=` or `:` and any blanks, the field's own line has to have just one of these: nothing, one opening bracket, a `|` or `>` and any of `+`, `-` and digits, or a string that's still open and has no backslash or second such quote.
+- A value that starts with `&`, `!` or `#` after a `:` and blanks, at least up to a backslash or the end of its line. If it has no backslash, that goes for the lines under it too, as above.
 
 These are proved too:
 - Any BEGIN marker leaves a key open, whatever came before it. No key is still open after 51 line feeds with no key text or BEGIN marker among them.
 - A name of letters that's sensitive by itself stays so with other words before it, as in `STANDBY_PASS`.
 - Any name that has `password_` with no `.` after it is sensitive.
+- A sensitive name stays so with `\x22` or `\u0022` before its `=` or `:`.
 
 ### Where the proofs stop
 - **The rules leave it to [the code](recognizers/field_value.stet) to say where a field's value starts and ends on its own line,** whether it's unfinished, and which of its bytes are in doubt. So a slip there would be in the rules too, and could mask too little or too much. For the plain forms above, it's proved not to mask too little.
@@ -116,10 +129,11 @@ These are proved too:
 - The proofs cover the Stet library, and none of the Go. They suppose that a stream is under 2^56 bytes, and that memory doesn't run out.
 
 ## What's only tested
-- The rest of the rules for a field's value: where it ends, which other values are unfinished, escapes, a shell's apostrophes, prefixes such as `b'`, brackets, `Secret {`, headers, `=>`, `Bearer`, colour codes after the `=` or `:`, the rest of a line after 16 open values, and that its doubt ends as early as it can.
+- The rest of the rules for a field's value: where it ends, which other values are unfinished, escapes, doubled quotes, a shell's apostrophes, prefixes such as `b'`, brackets, `Secret {`, headers, `=>`, `Bearer`, `Basic` and `Token`, colour codes after the `=` or `:`, the rest of a line after 16 open values, and when its doubt ends.
+- How a value is read in a CSV cell or with spelled quotes. So it's only tested that a password in JSON stays hidden there, or in a JSON string, whatever is in it.
 - Which prefixes are built in, and the place that a refusal gives.
 - That following a bracket partway through a value never ends it sooner.
 - That ordinary text is skipped, and that a byte's work doesn't grow with its line, on hostile lines of 8 MiB.
 - The Go package and the command, including use from several goroutines.
 
-The tests compare generated streams, cut at random, with a [plain model](tests/model.tests) that sees the whole text. They also plant secrets after random text and look for any part of them in the output, and check that the log comes back after any text and that printed fractions pass. [Others](tests/printed.tests) quote random passwords as Go, Python, Rust and shells do, and expect just the value to be masked.
+The tests compare generated streams, cut at random, with a [plain model](tests/model.tests) that sees the whole text. They also plant secrets after random text and look for any part of them in the output, and check that the log comes back after any text and that printed fractions pass. [Others](tests/printed.tests) quote random passwords as Go, Python, Rust, shells, SQL, YAML, CSV and access logs do, and expect just the value to be masked.

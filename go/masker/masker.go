@@ -74,7 +74,8 @@ type Masker struct {
 	err error
 }
 
-// New returns a Masker that never holds back more than holdLimit bytes. Close it to free its memory.
+// New returns a Masker that never holds back more than holdLimit bytes, which may be from 0 to
+// 1<<56. Close it to free its memory.
 func New(holdLimit int) (*Masker, error) {
 	return NewWithPrefixes(holdLimit)
 }

@@ -83,8 +83,14 @@ func TestCallerMayReuseItsBuffer(t *testing.T) {
 	}
 }
 
+func TestLargestLimit(t *testing.T) {
+	if text, _ := mask(1<<56, sample); text != maskedSample {
+		t.Errorf("got %q", text)
+	}
+}
+
 func TestBadLimits(t *testing.T) {
-	for _, limit := range []int{-1, math.MaxInt} {
+	for _, limit := range []int{-1, 1<<56 + 1, math.MaxInt} {
 		if _, err := New(limit); err == nil {
 			t.Errorf("the limit %d was accepted", limit)
 		}
