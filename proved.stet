@@ -100,9 +100,6 @@ pub proof fn masks_what_is_found(text: [u8], limit: Size, at: Int, options: Opti
   claim if text.size <= limit { marks.overflows == 0 }
 
   marks_so_far(text, limit, text.size, at, options)
-  prove is_found(text, at, options)
-    == ((any later in 0..text.size { is_found_by(text, at, later, options) })
-      or is_found_by(text, at, text.size, options))
 }
 
 // Shapes add the bytes of their tokens to what's found, and change nothing else.

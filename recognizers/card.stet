@@ -113,7 +113,6 @@ pub fn Cards.read(edit self, byte: u8, before: ProofOnly<List<u8>>) -> Report {
       and @found == old @found + Int(rules.is_counted(before, byte))
   }
 
-  proof after_byte(before, byte)
   proof last_four_fit(before)
   proof spelling.after_byte(before, byte)
   var report = Report {}
@@ -180,7 +179,6 @@ fn Cards.count_card(edit self, text: ProofOnly<List<u8>>) -> Size {
   }
 
   size = @candidates.first_where(candidate => candidate.is_card())?.size else return 0
-  prove if @has_read(text) { rules.is_card(text, text.size - size) }
   prove if @has_read(text) { size == rules.longest_card(text) }
 
   // Two cards in a row can have a third valid number across their join, which isn't another card.
@@ -201,7 +199,6 @@ fn Cards.end_group(edit self, byte: u8, before: ProofOnly<List<u8>>) {
     are_candidates(@candidates, text, 1, counted_to) and @knows_group(text)
   }
 
-  proof after_byte(before, byte)
   if byte is ' ' | '-' and @group_size >= min_group_size {
     @candidates.retain(candidate => candidate.may_go_on())
     proof if (old self).knows_group(before)
@@ -237,6 +234,5 @@ fn grow(edit candidates: [Candidate], text: ProofOnly<List<u8>>) -> Size {
   }
 
   prove if are_candidates(candidates, text, 0, counted_to) { largest <= rules.doubt(text) }
-  prove if are_candidates(candidates, text, 0, counted_to) { largest >= rules.doubt(text) }
   largest
 }

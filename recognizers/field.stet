@@ -106,6 +106,8 @@ pub fn Fields.read(edit self, byte: u8, before: ProofOnly<List<u8>>) -> Report {
   @doubt = report.doubt
   @indent.read(byte, before)
   if @name.read(byte, before) is some(field) { @open(field) }
+
+  // The values that are left open, and any new one, are the rules' own.
   prove if (old self).has_read(before) { @readers == rules.open_values(before + [byte]) }
   report
 }

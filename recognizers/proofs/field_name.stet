@@ -299,10 +299,6 @@ proof fn quiet_text_has_no_part(before: [u8], text: [u8], size: Int) {
 proof fn harmless_spelling(named: [u8], text: [u8]) {
   require ends_in_spelling(named), agrees(rules.name_letters(named), text), may_be_spelled(text)
   claim not is_harmless(text)
-
-  prove rules.name_letters(named).last() is some('x' | 'u' | 'c') by {
-    unfold rules.name_letters(named) 6
-  }
 }
 
 // The text shows any name that's a spelling, and no colour code comes after one.

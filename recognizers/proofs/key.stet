@@ -64,7 +64,6 @@ proof fn body_after_byte(keys: Keys, before: [u8], byte: u8) {
 
   // The END marker is followed in the same way.
   marker_after_byte(keys.end, before, byte, "END ")
-  whole_marker(end, body, "END ")
 }
 
 proof fn end_leaves_dashes(body: [u8]) {
