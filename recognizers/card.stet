@@ -5,8 +5,8 @@ part proofs/card
 
 import ../report { Report }
 import ../rules/card as rules
+import ../rules/spelling as spelling_rules { ends_in_spelled_quote }
 import ./spelling { Spelling, spelling_after, spelling_in }
-import ../rules/spelling as spellings { ends_in_spelled_quote }
 
 type Digit = Int where 0 <= it <= 9
 
@@ -48,7 +48,7 @@ fn Candidate.is_card(self) -> Bool {
 
 fn Candidate.has_room(self) -> Bool { @digits < lengths(@first_digit).1 }
 
-// Whether another group may follow. One that began after a spelled quote has less than its group.
+// Whether another group may follow. The digits of a spelled quote don't count toward the first.
 fn Candidate.may_go_on(self) -> Bool { @has_room() and @digits >= min_group_size }
 
 fn Candidate.add_digit(edit self, digit: Digit) {

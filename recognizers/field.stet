@@ -43,6 +43,7 @@ fn Reader.read(edit self, byte: u8) -> Report {
     :secret => Report { is_secret: true, secret_before: @doubt }
     :after_secret => Report { secret_before: @doubt }
     :doubtful_after_secret if backslashes == 0 => Report { secret_before: @doubt, doubt: 1 }
+    // In `pwd=\x5C\"`, the last backslash may yet be the end of a string that the field is in.
     :doubtful_after_secret => {
       size = replace(edit @doubt, backslashes)
       @doubt += 1

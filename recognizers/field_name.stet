@@ -3,9 +3,9 @@
 part proofs/field_name
 
 import ../rules/field_name as rules
+import ../rules/spelling as spelling_rules { ends_in_spelling }
 import ./colour { Code, code_after }
 import ./spelling { Spelling, spelling_after, spelling_in }
-import ../rules/spelling as spellings { ends_in_spelling }
 
 pub type Kind = password | token
 
@@ -104,7 +104,8 @@ fn tail_code(text: [u8]) -> u16? {
   none
 }
 
-// False only if the "=", ":" or escape byte at `at` is seen not to follow a sensitive name.
+// False only if the "=", ":" or escape byte at `at` is seen not to follow a sensitive name, or
+// a spelling that could have one before it.
 pub fn may_end(text: [u8], at: Size) -> Bool {
   require at < text.size
   claim result or is_harmless(text[..at])
