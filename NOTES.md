@@ -1,8 +1,5 @@
 # Notes
 
-## Open questions
-- **Should an escaped tab or line break count as a blank between a name and its value?** Today it doesn't, since logs without the new spellings were to keep their answers. So rule 11 only holds of JSON that has nothing but spaces around its `:`, and `"{\"password\":\t\" a\"}"` lets out the `a`.
-
 ## What must always hold
 1. No part of a recognized secret is released. That includes a token of a known shape, whatever its length and the holding limit, a key of any length whose lines are key text, and a value of any number of lines, of whose later lines only the indents, blank lines and line endings get out. The one exception is a card's last four digits, and any space or hyphen among them, if the masker was made to show them.
 2. Where the chunks are cut makes no difference to the text or the counts.
@@ -14,7 +11,7 @@
 8. A shape or an added prefix only ever finds more. Every byte that's found to be secret without it still is, and the five other kinds of secret are counted the same.
 9. The error for a refused prefix never holds its text.
 10. Showing a card's last four digits lets out nothing else, and the six kinds of secret are counted the same.
-11. Whatever printable characters a password has, none of it gets out if it's a sensitive field's string in valid JSON that's then put in a JSON string or a CSV cell, or has its quotes spelled `\x22` or `\u0022`. See the open question for its one gap.
+11. Whatever printable characters a password has, none of it gets out if it's a sensitive field's string in valid JSON that's then put in a JSON string or a CSV cell, or has its quotes spelled `\x22` or `\u0022`. This is about JSON that has nothing but spaces around its `:`, since an escaped tab or line break isn't a blank.
 
 ## Other rules
 Where text can be read two ways, these lean toward masking more.
