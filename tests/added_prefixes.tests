@@ -1,14 +1,12 @@
 import ../masker { Counts, Masker, default_hold_limit }
-import ./helpers { run }
-
-const body = "a1B2c3D4e5F6g7H8i9J0"
+import ./helpers { run, token_body }
 
 fn masker_with(prefixes: [Str]) -> Masker {
   Masker.with_prefixes(default_hold_limit, prefixes.map(prefix => prefix.bytes))
 }
 
 test "added prefixes belong to one masker, and last after its stream is finished" {
-  text = "acme_live_a1B2c3D4e5F6g7H hvs.{body} acme_short ghp_{body}"
+  text = "acme_live_a1B2c3D4e5F6g7H hvs.{token_body} acme_short ghp_{token_body}"
   cut = each(0..=text.size)
   var own = masker_with(["acme_live_", "acme_", "hvs.", "ghp_"]), plain = Masker(default_hold_limit)
   for streams in 1..=2 {
@@ -20,7 +18,7 @@ test "added prefixes belong to one masker, and last after its stream is finished
 
     expect own_text + own.finish() == "[REDACTED] [REDACTED] acme_short [REDACTED]".bytes
     expect plain_text + plain.finish()
-      == "acme_live_a1B2c3D4e5F6g7H hvs.{body} acme_short [REDACTED]".bytes
+      == "acme_live_a1B2c3D4e5F6g7H hvs.{token_body} acme_short [REDACTED]".bytes
     expect own.status().counts == Counts { shaped_tokens: 3 * streams }
     expect plain.status().counts == Counts { shaped_tokens: streams }
 
@@ -30,7 +28,7 @@ test "added prefixes belong to one masker, and last after its stream is finished
 }
 
 test "the first bad prefix is refused by its place" {
-  expect masker_with(["acme_", "acme_{body}{body}", ""]) fails :bad_prefix(2)
+  expect masker_with(["acme_", "acme_{token_body}{token_body}", ""]) fails :bad_prefix(2)
   bad = each(
     "ab",
     "9ab",
@@ -49,6 +47,6 @@ test "32 prefixes of 3 to 32 bytes are taken, and 33 are refused" {
   size = each(3, 32)
   prefixes = List.filled_by(33, number => "p{number.zero_pad(size - 1)}")
   added = prefixes.map(prefix => prefix.bytes)
-  expect run(["{prefixes[31]}{body}".bytes], added: added[..32]).text == "[REDACTED]".bytes
+  expect run(["{prefixes[31]}{token_body}".bytes], added: added[..32]).text == "[REDACTED]".bytes
   expect Masker.with_prefixes(default_hold_limit, added) fails :too_many_prefixes
 }

@@ -1,27 +1,15 @@
 import ../masker { Counts, Masker, default_hold_limit }
-import ./helpers { run }
+import ./helpers { masked_and_counted, readable, run }
 
-const body = "a1B2c3D4e5F6g7H8i9J0"
-
-fn readable(text: [u8]) -> Text { text.utf8_lossy().replace("[REDACTED]", "█") }
-
-// Masks a text with the setting on, and checks that it comes out the same wherever it's cut.
 fn shown(text: Str, limit: Size = default_hold_limit, added: [[u8]] = []) -> (Text, Counts) {
-  whole = run([text.bytes], limit, added, shows_last_four: true)
-  for cut in 0..text.size {
-    expect run([text.bytes[..cut], text.bytes[cut..]], limit, added, shows_last_four: true) == whole
-  }
-
-  expect run(text.bytes.chunks(1).list(), limit, added, shows_last_four: true) == whole
-  (readable(whole.text), whole.counts)
+  masked_and_counted(text, limit, added, shows_last_four: true)
 }
 
 test "a card's last four digits show only if they're asked for" {
   text = "paid by 4012 8888 8888 1881 ok\n"
   expect shown(text) == ("paid by █1881 ok\n", Counts { cards: 1 })
   expect shown("paid by 4012 8888 8888 1881.").0 == "paid by █1881."
-  off = run([text.bytes])
-  expect (readable(off.text), off.counts) == ("paid by █ ok\n", Counts { cards: 1 })
+  expect masked_and_counted(text) == ("paid by █ ok\n", Counts { cards: 1 })
 }
 
 test "they're shown as they were written, in cards of each length and grouping" {
@@ -38,7 +26,7 @@ test "what isn't a card still passes" {
 }
 
 test "the setting goes with added prefixes and other secrets" {
-  expect shown("password=hunter2 card=4012888888881881 by acme_{body}\n", added: ["acme_".bytes])
+  expect shown("password=hunter2 card=4012888888881881 by acme_⑳\n", added: ["acme_".bytes])
     == ("password=█ card=█1881 by █\n", Counts { passwords: 1, cards: 1, shaped_tokens: 1 })
   expect Masker.with_options(9, ["ab".bytes], shows_last_four: true) fails :bad_prefix(1)
 }
