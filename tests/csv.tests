@@ -1,5 +1,5 @@
 import ../masker { Counts }
-import ./helpers { counted, expect_unchanged, masked, released }
+import ./helpers { counted, expect_unchanged, masked, masked_and_counted, released }
 
 test "JSON in a CSV cell has its password masked, and its other fields pass" {
   (line, value) = each(
@@ -10,6 +10,11 @@ test "JSON in a CSV cell has its password masked, and its other fields pass" {
   text = line.replace("§", value) + "\n"
   expect masked(text) == line.replace("§", "█") + "\n"
   expect counted(text) == Counts { passwords: 1 }
+}
+
+test "a value in a CSV cell may have a scheme or brackets" {
+  expect masked_and_counted(`a,"{""token"":Token abc,""pwd"":[""a]"",1],""n"":1}",b` + "\n")
+    == (`a,"{""token"":█,""pwd"":█,""n"":1}",b` + "\n", Counts { passwords: 1, tokens: 1 })
 }
 
 test "in such a field, a lone quote is ordinary text" {

@@ -1,5 +1,5 @@
 import ../masker { Counts }
-import ./helpers { counted, expect_unchanged, masked, released }
+import ./helpers { counted, expect_unchanged, masked, masked_and_counted, released }
 
 test "a bare value ends at a space" {
   expect masked("user=ann password=hunter2 ok") == "user=ann password=█ ok"
@@ -135,6 +135,11 @@ test "JSON may be inside a string" {
   expect masked(`"pwd=\"a b\"", "n"`) == `"pwd=\"█\"", "n"`
   expect masked(`\\\"pwd\\\":\\\"a b\\\"}`) == `\\\"pwd\\\":\\\"█\\\"}`
   expect masked(`pwd=\\a pwd=\ ok`) == "pwd=█ pwd=█ ok"
+}
+
+test "an escaped tab before a value isn't a blank, so it starts a bare value" {
+  expect masked_and_counted(`{"m":"{\"password\":\t\"a b\",\"n\":1}"}` + "\n")
+    == (`{"m":"{\"password\":█,\"n\":1}"}` + "\n", Counts { passwords: 1 })
 }
 
 test "a bare value ends with the string that its field is in" {

@@ -58,6 +58,16 @@ test "digits that are part of another secret stay hidden" {
   expect shown(text.replace("§", "[REDACTED]")).0 == expected
 }
 
+test "they show between spelled quotes, unless those are a value's" {
+  expect shown(`\x22[REDACTED]\x22 pwd=\x225555555555554444\x22` + "\n")
+    == (`\x22█1881\x22 pwd=\x22█\x22` + "\n", Counts { passwords: 1, cards: 2 })
+}
+
+test "they show on a line where a value's mask stops short of a backslash" {
+  expect shown(`{\"m\":\"pwd=\x5C\",\"card\":\"[REDACTED]\"}` + "\n")
+    == (`{\"m\":\"pwd=█\",\"card\":\"█1881\"}` + "\n", Counts { passwords: 1, cards: 1 })
+}
+
 test "digits that only might have been part of another secret show" {
   expect shown("db://ann:[REDACTED]-a ok").0 == "db://ann:█1881-a ok"
   expect shown("Bearer [REDACTED] ok").0 == "Bearer █1881 ok"

@@ -1,5 +1,5 @@
 import ../masker { Counts }
-import ./helpers { counted, expect_unchanged, masked, released }
+import ./helpers { counted, expect_unchanged, masked, masked_and_counted, released }
 
 test "a card or a shaped token may start straight after a spelled quote" {
   text = `\x224012888888881881\x22,\u00225555555555554444\u0022,\x22ghp_⑳\x22`
@@ -56,6 +56,27 @@ test "a field with no spelled quote before its value reads spellings as plain te
   )
 }
 
+test "colour codes may stand among a field's spelled quotes" {
+  expect masked_and_counted(`␛[1m\x22pwd\x22␛[0m:␛[2m\x22a b\x22 ok` + "\n")
+    == (`␛[1m\x22pwd\x22␛[0m:␛[2m\x22█\x22 ok` + "\n", Counts { passwords: 1 })
+}
+
+test "a query's value may have an & between its spelled quotes" {
+  expect masked_and_counted(`GET /a?token=\x22a&b\x22&pwd=c&page=2` + "\n")
+    == (`GET /a?token=\x22█\x22&pwd=█&page=2` + "\n", Counts { passwords: 1, tokens: 1 })
+}
+
+test "a value that a spelled quote opens may go on to later lines" {
+  expect masked_and_counted("secret=\\u0022a\r\n  b\\u0022\r\nCookie: #c d\r\n  e\r\nok\n")
+    == ("secret=\\u0022█\r\n  █\r\nCookie: █\r\n  █\r\nok\n", Counts { tokens: 2 })
+}
+
+test "letters that start like a spelling may be the start of a name" {
+  name = each(`\x5Cookie`, `\x22pwd`, `pwd\x2token`, `\ubypass`, `\u0022password_a`)
+  expect masked("{name}=a") == "{name}=█"
+  expect_unchanged(each(`\x22bypass=a`, `\x5Compass=a`, `pwd\x22\x2=a`, `pwd\x22\u =a`))
+}
+
 test "a password's own text isn't taken for a spelling" {
   value = each(`\\\\x5C\\\\x22,b`, `\\\\x5C\\\\x5C\\\u0022,b`, `a\\\\x5C`)
   expect masked(`pwd=\u0022§\u0022 ok`.replace("§", value)) == `pwd=\u0022█\u0022 ok`
@@ -67,4 +88,11 @@ test "a spelling is held only if it could open or end the value" {
   expect released(`pwd=\x22\x2`) == `pwd=\x22`
   expect released(`pwd=\x22\\\x2`) == `pwd=\x22█`
   expect counted(`pwd\x22:[\x22a\x5C\x22\x22]`, 2) == Counts { passwords: 1 }
+}
+
+test "a closing spelled quote that outgrows the limit is masked" {
+  text = `pwd=\x22a b\x22 ok` + "\n"
+  expect masked_and_counted(text, 4) == (`pwd=\x22█\x22 ok` + "\n", Counts { passwords: 1 })
+  expect masked_and_counted(text, 3)
+    == (`pwd=\x22█ ok` + "\n", Counts { passwords: 1, overflows: 1 })
 }
