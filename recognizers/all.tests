@@ -1,4 +1,5 @@
 import random
+import ../tests/draw { one_of }
 
 // Skips what it can of a text, and checks that `read` would have left the same state.
 fn skipped(text: Str) -> Text {
@@ -44,7 +45,7 @@ test "skipping leaves the state that reading would" (seed: Int) {
   var rng = random.new(seed)
   for _ in 0..100 {
     var text = ""
-    for _ in 0..rng.below(12) { text.add(pieces[rng.below(pieces.size)]) }
+    for _ in 0..rng.below(12) { text.add(one_of(pieces, edit rng)) }
     _ = skipped(text)
   }
 }

@@ -2,6 +2,7 @@
 
 import random
 import ../masker { Counts, Masker }
+import ./draw { drawn_from, one_of }
 import ./helpers { Outcome, run }
 import ./model
 
@@ -121,13 +122,13 @@ const vocabularies: List<List<Text>> = [
 ]
 
 fn any_stream(edit rng: random.Rng) -> List<u8> {
-  pieces = vocabularies[rng.below(vocabularies.size)] + vocabularies[rng.below(vocabularies.size)]
+  pieces = one_of(vocabularies, edit rng) + one_of(vocabularies, edit rng)
   var text = List<u8>()
   for _ in 0..rng.below(40) {
     if rng.below(30) == 0 {
       text.push(u8(rng.below(256)))
     } else {
-      text.extend(pieces[rng.below(pieces.size)])
+      text.extend(one_of(pieces, edit rng))
     }
   }
 
@@ -185,10 +186,10 @@ test "the model agrees on a field that mixes the ways to write a quote" (seed: I
   others = "\\x;\\x2;\\u;\\u00;2;C;b; ;,;[;];|;>;:;!;\u{1b}[m;\u{1b};\n a".split(';').list()
   var rng = random.new(seed)
   for _ in 0..4 * streams_per_seed {
-    var pieces = List<Str>(), text: Text = names[rng.below(names.size)]
-    for _ in 0..=rng.below(4) { pieces.push(quotes[rng.below(quotes.size)]) }
-    for _ in 0..rng.below(4) { pieces.push(others[rng.below(others.size)]) }
-    for _ in 0..rng.below(14) { text.add(pieces[rng.below(pieces.size)]) }
+    var pieces = List<Str>(), text: Text = one_of(names, edit rng)
+    for _ in 0..=rng.below(4) { pieces.push(one_of(quotes, edit rng)) }
+    for _ in 0..rng.below(4) { pieces.push(one_of(others, edit rng)) }
+    for _ in 0..rng.below(14) { text.add(one_of(pieces, edit rng)) }
     expect (text, run_in_chunks(text, 4096, edit rng)) == (text, modeled(text))
   }
 }
@@ -261,17 +262,19 @@ test "any bytes at all agree with the model" (text: [u8]) {
 test "no part of a planted secret gets out, whatever came before it" (seed: Int) {
   var rng = random.new(seed)
   for _ in 0..streams_per_seed {
-    form = rng.choice([
-      " password=§ ",
-      `"api_key": "§ §"`,
-      `\"token\":\"§ §\"`,
-      " Authorization: Basic §\n",
-      " db://ann:§@host ",
-      " -----BEGIN PRIVATE KEY-----\n§\n§\n-----END PRIVATE KEY-----",
-    ]) else panic("there are forms")
+    form = one_of(
+      [
+        " password=§ ",
+        `"api_key": "§ §"`,
+        `\"token\":\"§ §\"`,
+        " Authorization: Basic §\n",
+        " db://ann:§@host ",
+        " -----BEGIN PRIVATE KEY-----\n§\n§\n-----END PRIVATE KEY-----",
+      ],
+      edit rng,
+    )
 
-    var secret = "Z"
-    for _ in 0..rng.below(30) { secret.push("ZQ!#$%&()*+,-./:;=?@[]^_\{|}~"[rng.below(28)]) }
+    secret = "Z" + drawn_from("ZQ!#$%&()*+,-./:;=?@[]^_\{|}~", rng.below(30), edit rng)
     if secret.contains("://") { continue }  // That would start another address.
 
     // A "/" after an "@" would start an address's path.
@@ -284,12 +287,6 @@ test "no part of a planted secret gets out, whatever came before it" (seed: Int)
   }
 }
 
-fn drawn_from(alphabet: Str, size: Size, edit rng: random.Rng) -> Text {
-  var text = ""
-  for _ in 0..size { text.push(alphabet[rng.below(alphabet.size)]) }
-  text
-}
-
 // Markers, runs that are key text or nearly so, and stretches of about 50 lines.
 fn any_stream_of_keys(edit rng: random.Rng) -> List<u8> {
   var text = List<u8>()
@@ -298,7 +295,7 @@ fn any_stream_of_keys(edit rng: random.Rng) -> List<u8> {
       0 | 1 => text.extend("-----BEGIN PRIVATE KEY-----")
       2 => text.extend("-----END PRIVATE KEY" + "-".repeat(min(rng.below(12), 5)))
       3 | 4 => {
-        alphabet = rng.choice(["Ab", `Zz9+/\`, "A0", "a+"]) else panic("there are alphabets")
+        alphabet = one_of(["Ab", `Zz9+/\`, "A0", "a+"], edit rng)
         text.extend(drawn_from(alphabet, 57 + rng.below(6), edit rng))
       }
       5 | 6 => text.extend("a\n".repeat(47 + rng.below(5)))
@@ -335,7 +332,7 @@ test "no line of a key gets out, even with other lines among them" (seed: Int) {
   last = "-----END PRIVATE KEY----- "
   var text = concat([before, last[..rng.below(last.size + 1)], "-----BEGIN PRIVATE KEY-----\n"])
   for _ in 0..rng.below(120) {
-    text.extend("ok\n".repeat(rng.choice([0, 0, 1, 49]) else panic("there are counts")))
+    text.extend("ok\n".repeat(one_of([0, 0, 1, 49], edit rng)))
     text.extend("12:00 Zq{drawn_from("ZQq7+/", 58 + rng.below(20), edit rng)}\r\n")
   }
 
@@ -356,16 +353,19 @@ fn any_colour_codes(edit rng: random.Rng) -> Text {
 test "colour codes before a value pass, and the value alone is masked" (seed: Int) {
   var rng = random.new(seed)
   for _ in 0..streams_per_seed {
-    form = rng.choice([
-      "~password~=~§ ok",
-      "~db.pwd~ ~:~\t~ ~§ ok",
-      `~"api_key~"~ ~:~ ~"§"~, ok`,
-      `~"token"~:~§,ok`,
-      `~\"secret~\"~:~\"§\" ok`,
-      "user[pass~]~ ~=~>~ ~'§' ok",
-      "/a?token~=~§&ok",
-      "~Authorization~:~ ~§\nok",
-    ]) else panic("there are forms")
+    form = one_of(
+      [
+        "~password~=~§ ok",
+        "~db.pwd~ ~:~\t~ ~§ ok",
+        `~"api_key~"~ ~:~ ~"§"~, ok`,
+        `~"token"~:~§,ok`,
+        `~\"secret~\"~:~\"§\" ok`,
+        "user[pass~]~ ~=~>~ ~'§' ok",
+        "/a?token~=~§&ok",
+        "~Authorization~:~ ~§\nok",
+      ],
+      edit rng,
+    )
 
     var line = ""
     for part in form.split('~') { line.add(part + any_colour_codes(edit rng)) }
@@ -381,12 +381,11 @@ test "the token after a scheme doesn't get out, in any field that holds tokens" 
   var rng = random.new(seed)
   for name in "{model.token_names} {model.header_names}".words() {
     var scheme = ""
-    for letter in ["bearer", "basic", "token"][rng.below(3)].bytes {
-      scheme.push(if rng.below(2) == 0 { letter } else { letter.upper_ascii() })
+    for letter in one_of(["bearer", "basic", "token"], edit rng).bytes {
+      scheme.push(one_of([letter, letter.upper_ascii()], edit rng))
     }
 
-    form = rng.choice(["x-~: §\n", "~=§\n", "/a?~=§&ok", `{"~":§}`, `"~ => §",`, "~='§' ok"])
-      else panic("there are forms")
+    form = one_of(["x-~: §\n", "~=§\n", "/a?~=§&ok", `{"~":§}`, `"~ => §",`, "~='§' ok"], edit rng)
     line = form.replace("~", name + any_colour_codes(edit rng))
 
     // The second byte of a "=>" or ":=" is masked with a value that it touches.
@@ -408,13 +407,16 @@ test "the token after a scheme doesn't get out, in any field that holds tokens" 
 test "only the indents and line endings of a value's later lines get out" (seed: Int) {
   var rng = random.new(seed)
   for _ in 0..streams_per_seed {
-    (first, shown) = rng.choice([
-      ("pwd:", "pwd:"),
-      ("pwd: |-", "pwd: █"),
-      (`"secrets": [`, `"secrets": █`),
-      ("token='a", "token='█"),
-      ("pwd=Login(a,", "pwd=█"),
-    ]) else panic("there are forms")
+    (first, shown) = one_of(
+      [
+        ("pwd:", "pwd:"),
+        ("pwd: |-", "pwd: █"),
+        (`"secrets": [`, `"secrets": █`),
+        ("token='a", "token='█"),
+        ("pwd=Login(a,", "pwd=█"),
+      ],
+      edit rng,
+    )
 
     indent = drawn_from(" \t", rng.below(4), edit rng)
     var text = concat([indent, first]), expected = indent + shown
@@ -442,8 +444,7 @@ test "only the indents and line endings of a value's later lines get out" (seed:
 test "timings printed in full pass unchanged and uncounted" (seed: Int) {
   var rng = random.new(seed)
   for _ in 0..streams_per_seed {
-    form =
-      rng.choice([`{"took":§}`, "took=§s", "-§e-05", "[§,§]", "§ §"]) else panic("there are forms")
+    form = one_of([`{"took":§}`, "took=§s", "-§e-05", "[§,§]", "§ §"], edit rng)
     text = form.replace("§", "{rng.float() * F64(1 + rng.below(1000))}")
     unchanged = Outcome { text: copy text.bytes, counts: Counts {} }
 
@@ -466,7 +467,7 @@ test "added prefixes find what the model does, and only ever more" (seed: Int) {
     added = prefixes.map(prefix => prefix.bytes)
     var text = any_stream(edit rng)
     for _ in 0..rng.below(8) {
-      text.extend(drawn_from(" .-", rng.below(2), edit rng) + prefixes[rng.below(prefixes.size)])
+      text.extend(drawn_from(" .-", rng.below(2), edit rng) + one_of(prefixes, edit rng))
       text.extend(drawn_from("a_", rng.below(24), edit rng))
     }
 
@@ -483,8 +484,8 @@ test "no part of a planted token gets out, whatever is around it and whatever th
 ) {
   var rng = random.new(seed)
   for _ in 0..streams_per_seed {
-    lead = rng.choice([" ", "_", `\n`, `\u00e9`, "%2F", "\u{1b}[1m"]) else panic("there are leads")
-    form = rng.choice(["ghp_§", "Z.Q§", "eyJ§.§.§", "BeaRer \t§+§"]) else panic("there are forms")
+    lead = one_of([" ", "_", `\n`, `\u00e9`, "%2F", "\u{1b}[1m"], edit rng)
+    form = one_of(["ghp_§", "Z.Q§", "eyJ§.§.§", "BeaRer \t§+§"], edit rng)
     token = form.replace("§", drawn_from("ZQ_-", 20 + rng.below(30), edit rng))
     around = any_stream(edit rng).filter(byte => byte is not 'Z' | 'Q')
     text = concat([around, lead, token, around])
@@ -513,8 +514,8 @@ fn any_card(edit rng: random.Rng) -> Text {
 test "a card or a token is hidden just the same, however its quotes are written" (seed: Int) {
   var rng = random.new(seed)
   for _ in 0..streams_per_seed {
-    quote = rng.choice([`\x22`, `\u0022`, `\\x22`, `\\u0022`, `\x5C\x22`]) else panic("no quotes")
-    form = rng.choice(["§", "ghp_§", "eyJ§.a.b", "Bearer §"]) else panic("there are forms")
+    quote = one_of([`\x22`, `\u0022`, `\\x22`, `\\u0022`, `\x5C\x22`], edit rng)
+    form = one_of(["§", "ghp_§", "eyJ§.a.b", "Bearer §"], edit rng)
     secret = if form == "§" { any_card(edit rng) } else { form.replace("§", "Zq".repeat(10)) }
     (line, shows_last_four) = ("[~{secret}~, ~ok~]", rng.below(2) == 0)
     plain = run([line.replace("~", `"`).bytes], shows_last_four: shows_last_four)
@@ -534,7 +535,7 @@ fn any_stream_of_cards(edit rng: random.Rng) -> List<u8> {
     match rng.below(8) {
       0 => text.append(any_stream(edit rng))
       1..=3 => text.extend(any_card(edit rng) + drawn_from(" -", rng.below(2), edit rng))
-      else => text.extend(neighbours[rng.below(neighbours.size)])
+      else => text.extend(one_of(neighbours, edit rng))
     }
   }
 
