@@ -1,139 +1,15 @@
-// Tries the rules in NOTES.md on generated streams, which are cut at random.
+// Tries the rules in README.md and NOTES.md on generated streams, which are cut at random.
 
 import random
 import ../masker { Counts, Masker }
 import ./draw { drawn_from, one_of }
-import ./helpers { Outcome, run }
+import ./generators {
+  any_card, any_colour_codes, any_prefixes, any_stream, any_stream_of_cards, any_stream_of_keys,
+}
+import ./helpers { Outcome, readable, run }
 import ./model
 
-// Each stream is made of pieces from one or two of these, so that near misses and overlaps are
-// common.
-const vocabularies: List<List<Text>> = [
-  [
-    "4111",
-    "1111",
-    "4242",
-    "4111 1111 1111 1111",
-    "0",
-    "1",
-    "2",
-    "5",
-    "18",
-    " ",
-    " ",
-    "-",
-    "-",
-    "x",
-    ".",
-    "0.",
-  ],
-  ["a://", "a://u:", `:\/\/`, ":", "@", "@", "/", "?", "#", "[", "80", "p", `\`, " ", "<", `"`],
-  [
-    "-----BEGIN ",
-    "-----END ",
-    "PRIVATE KEY",
-    "PRIVATE KEY-----",
-    "-----BEGIN PRIVATE KEY-----",
-    "-----END PRIVATE KEY-----",
-    " BLOCK",
-    "RSA ",
-    "P",
-    "-----",
-    "-",
-    "\n",
-    "x",
-  ],
-  [
-    "pwd=",
-    "token:",
-    "Cookie:",
-    "&pass=",
-    `"secret":`,
-    "api_key",
-    "by",
-    "=",
-    ":",
-    ">",
-    " ",
-    " ",
-    "\t",
-    `"`,
-    `"`,
-    "'",
-    `\`,
-    `\"`,
-    `\\\"`,
-    "[",
-    "]",
-    "\{",
-    "}",
-    ")",
-    ",",
-    "&",
-    "?",
-    "a",
-    "7",
-    "\n",
-    "\r",
-  ],
-  [
-    "pwd",
-    "pwd=",
-    "?token",
-    "token:",
-    `"secret"`,
-    "name",
-    "=",
-    ":",
-    ">",
-    " ",
-    `"`,
-    `\`,
-    "a",
-    "\n",
-    "\u{1b}[0m",
-    "\u{1b}[0m",
-    "\u{1b}[1;36m",
-    "\u{1b}[m",
-    "\u{1b}[",
-    "\u{1b}",
-    "[",
-    "1;",
-    "m",
-  ],
-  ["token=", "&secret=", "pwd=", "Bearer", "Bearer ", "bASIC ", "B", "ea", "sic", " ", "\t", "a"],
-  ["token=", "pwd=", "secret: ", "Token ", "tOKEN", "To", "ken", "Be", " ", "a1B2c3D4e5"],
-  ["pwd: ", "pwd:", `"token":`, "=", ">", " ", "\t", "&", "!", "#", `\`, "\u{1b}[m", "a", "\n "],
-  ["by", "BY", "Com", "pass=", "Pass=", "PASS=", "pass", "_", ".", "2", "a", "A", " ", "="],
-  ["password_", "PassWord", "pass", "word_", "_", ".", "2", "x", "bypass", "token", " ", "=", ":a"],
-  ["pwd=a", "Cookie:", "a", " ", " \{", "}", "(", ")", "[", "]", "\u{1b}", "\u{1b}[0m", `"`],
-  ["pwd=", "(", "[", "\{", ")", "]", "}", "([\{([\{([\{([\{([\{", "}])}])}])}])}])", " ", "\n a"],
-  ["pwd:", "token: ", "|", ">", "-", "2", "a", " ", "'", "\n", "\n ", "\n\t ", "\r\n   ", "\r"],
-  ["pwd=", "token=", "pwd=b", "b", "u", "(", ")", "\{", "'", "'", `"`, `\`, ",", " ", "a"],
-  [`pwd=\"`, `pwd=\'`, `pwd=\\'`, `pwd=\\\"`, `\"`, `\'`, `\'`, `\\`, `\`, `"`, "'", "!", "a"],
-  [`pwd"":`, `token""=`, `pwd"":""`, `""`, `""`, `"`, "'", `\`, " ", ",", "[", "]", "|", "b", "!"],
-  ["pwd", "token", "pwd=", `\x22`, `\u0022`, `\x5C`, `\x22:`, `\x2`, `\u`, `\`, `"`, ":", " ", "a"],
-  [`pwd=\x22`, `pwd\u0022:`, `pwd=\x5C`, `\x22`, `\x5C`, `\x5`, `\\`, `\`, `"`, "'", ",", "[", "|"],
-  ["ghp_", "sk-", "ant-", "sk_live_", "AIza", "g", "a1B2c3D4e", "a1B2c3D4e5", "_", "-", ".", " "],
-  ["xoxb-a1B2c3D4e5F6g7H8i9J0 ", `\`, `\u0`, "n", "x2", "2", "%", "3", "0D", "\u{1b}[", ";", "m"],
-  [`\x22`, `\u0022`, `\x`, `\u00`, `\`, "x", "2", "22", "4", "42 ", "4242 ", "4242424242424242"],
-  ["eyJ", "-eyJ", "eyJa.b", "e", "yJ", ".", ".", ".c", "-ghp_a1B2c3D4e5F6g7H8i9J", "a", " "],
-  [" Bearer ", "bEAR", "er", " ", "\t", "a1B2c3D4e", "a1B2c3D4e5", "~+/=%", "-", "eyJ..a", ","],
-]
-
-fn any_stream(edit rng: random.Rng) -> List<u8> {
-  pieces = one_of(vocabularies, edit rng) + one_of(vocabularies, edit rng)
-  var text = List<u8>()
-  for _ in 0..rng.below(40) {
-    if rng.below(30) == 0 {
-      text.push(u8(rng.below(256)))
-    } else {
-      text.extend(one_of(pieces, edit rng))
-    }
-  }
-
-  text
-}
+const streams_per_seed = 25
 
 fn run_in_chunks(
   text: [u8],
@@ -167,7 +43,34 @@ fn modeled(text: [u8], added: [[u8]] = [], shows_last_four: Bool = false) -> Out
   Outcome { text: model.masked(text, hidden), counts }
 }
 
-const streams_per_seed = 25
+// Whether what lies between the masks of `text` can all be found between those of `other`, in
+// order.
+fn shows_no_more_than(text: [u8], other: [u8]) -> Bool {
+  var at = 0
+  for piece in text.split_bytes("[REDACTED]") {
+    at += (other[at..].find_bytes(piece) else return false) + piece.size
+  }
+
+  true
+}
+
+// Whatever a limit masks beyond the model's finds is counted as an overflow.
+fn expect_only_more_masked(
+  text: [u8],
+  limit: Size,
+  edit rng: random.Rng,
+  shows_last_four: Bool = false,
+) {
+  actual = run([text], limit, shows_last_four: shows_last_four)
+  expected = modeled(text, shows_last_four: shows_last_four)
+  expect run_in_chunks(text, limit, edit rng, shows_last_four: shows_last_four) == actual
+  expect Counts { ..actual.counts, overflows: 0 } == expected.counts
+  expect shows_no_more_than(actual.text, expected.text)
+  expect actual.counts.overflows > 0 or actual.text == expected.text
+  expect not actual.text.contains("[REDACTED][REDACTED]")
+}
+
+// These are about all kinds of secret together.
 
 test "the text and the counts are the model's, wherever the chunks are cut" (seed: Int) {
   var rng = random.new(seed)
@@ -178,6 +81,72 @@ test "the text and the counts are the model's, wherever the chunks are cut" (see
     expect (text, run_in_chunks(text, 4096, edit rng)) == (text, expected)
   }
 }
+
+test "any bytes at all agree with the model" (text: [u8]) {
+  expect run([text], text.size) == modeled(text)
+}
+
+test "a small limit only masks more, and is counted when it does" (seed: Int) {
+  var rng = random.new(seed)
+  for _ in 0..streams_per_seed {
+    expect_only_more_masked(any_stream(edit rng), rng.below(24), edit rng)
+    expect_only_more_masked(
+      any_stream_of_cards(edit rng),
+      rng.below(32),
+      edit rng,
+      shows_last_four: true,
+    )
+  }
+}
+
+test "skipping quiet text changes nothing, even before the stream ends" (seed: Int) {
+  var rng = random.new(seed)
+  for _ in 0..streams_per_seed {
+    (text, limit) = (any_stream(edit rng), rng.below(24))
+    var whole = Masker(limit), bytewise = Masker(limit), out = List<u8>()
+    for byte in text { out.append(bytewise.feed([byte])) }
+    expect (text, whole.feed(text), whole.status()) == (text, out, bytewise.status())
+  }
+}
+
+test "a finished line never waits" (seed: Int) {
+  var rng = random.new(seed), masker = Masker(4096)
+  for _ in 0..streams_per_seed {
+    _ = masker.feed(any_stream(edit rng) + ['\n'])
+    expect masker.status().held == 0
+  }
+}
+
+// This one doesn't rest on the model. A § stands for the secret, which is all Z and Q and symbols.
+test "no part of a planted secret gets out, whatever came before it" (seed: Int) {
+  var rng = random.new(seed)
+  for _ in 0..streams_per_seed {
+    form = one_of(
+      [
+        " password=§ ",
+        `"api_key": "§ §"`,
+        `\"token\":\"§ §\"`,
+        " Authorization: Basic §\n",
+        " db://ann:§@host ",
+        " -----BEGIN PRIVATE KEY-----\n§\n§\n-----END PRIVATE KEY-----",
+      ],
+      edit rng,
+    )
+
+    secret = "Z" + drawn_from("ZQ!#$%&()*+,-./:;=?@[]^_\{|}~", rng.below(30), edit rng)
+    if secret.contains("://") { continue }  // That would start another address.
+
+    // A "/" after an "@" would start an address's path.
+    if form.contains("://") and secret.cut('@').1?.has('/') == true { continue }
+
+    before = any_stream(edit rng).filter(byte => byte is not 'Z' | 'Q')
+    text = concat([before, form.replace("§", secret + "Q")])
+    out = run_in_chunks(text, rng.below(40), edit rng).text
+    expect (text, out.count(byte => byte is 'Z' | 'Q')) == (text, 0)
+  }
+}
+
+// These are about fields.
 
 // Each field is made of just a few kinds of piece, so that rare orders of them come up.
 test "the model agrees on a field that mixes the ways to write a quote" (seed: Int) {
@@ -210,143 +179,6 @@ test "following a later bracket never releases a byte or loses a count" (seed: I
       )
     }
   }
-}
-
-// Whether what lies between the masks of `text` can all be found between those of `other`, in
-// order.
-fn shows_no_more_than(text: [u8], other: [u8]) -> Bool {
-  var at = 0
-  for piece in text.split_bytes("[REDACTED]") {
-    at += (other[at..].find_bytes(piece) else return false) + piece.size
-  }
-
-  true
-}
-
-test "a small limit only masks more, and is counted when it does" (seed: Int) {
-  var rng = random.new(seed)
-  for _ in 0..streams_per_seed {
-    (text, limit) = (any_stream(edit rng), rng.below(24))
-    (actual, expected) = (run([text[..]], limit), modeled(text))
-    expect run_in_chunks(text, limit, edit rng) == actual
-    expect Counts { ..actual.counts, overflows: 0 } == expected.counts
-    expect shows_no_more_than(actual.text, expected.text)
-    expect actual.counts.overflows > 0 or actual.text == expected.text
-    expect not actual.text.contains("[REDACTED][REDACTED]")
-  }
-}
-
-test "skipping quiet text changes nothing, even before the stream ends" (seed: Int) {
-  var rng = random.new(seed)
-  for _ in 0..streams_per_seed {
-    (text, limit) = (any_stream(edit rng), rng.below(24))
-    var whole = Masker(limit), bytewise = Masker(limit), out = List<u8>()
-    for byte in text { out.append(bytewise.feed([byte])) }
-    expect (text, whole.feed(text), whole.status()) == (text, out, bytewise.status())
-  }
-}
-
-test "a finished line never waits" (seed: Int) {
-  var rng = random.new(seed), masker = Masker(4096)
-  for _ in 0..streams_per_seed {
-    _ = masker.feed(any_stream(edit rng) + ['\n'])
-    expect masker.status().held == 0
-  }
-}
-
-test "any bytes at all agree with the model" (text: [u8]) {
-  expect run([text], text.size) == modeled(text)
-}
-
-// This one doesn't rest on the model. A § stands for the secret, which is all Z and Q and symbols.
-test "no part of a planted secret gets out, whatever came before it" (seed: Int) {
-  var rng = random.new(seed)
-  for _ in 0..streams_per_seed {
-    form = one_of(
-      [
-        " password=§ ",
-        `"api_key": "§ §"`,
-        `\"token\":\"§ §\"`,
-        " Authorization: Basic §\n",
-        " db://ann:§@host ",
-        " -----BEGIN PRIVATE KEY-----\n§\n§\n-----END PRIVATE KEY-----",
-      ],
-      edit rng,
-    )
-
-    secret = "Z" + drawn_from("ZQ!#$%&()*+,-./:;=?@[]^_\{|}~", rng.below(30), edit rng)
-    if secret.contains("://") { continue }  // That would start another address.
-
-    // A "/" after an "@" would start an address's path.
-    if form.contains("://") and secret.cut('@').1?.has('/') == true { continue }
-
-    before = any_stream(edit rng).filter(byte => byte is not 'Z' | 'Q')
-    text = concat([before, form.replace("§", secret + "Q")])
-    out = run_in_chunks(text, rng.below(40), edit rng).text
-    expect (text, out.count(byte => byte is 'Z' | 'Q')) == (text, 0)
-  }
-}
-
-// Markers, runs that are key text or nearly so, and stretches of about 50 lines.
-fn any_stream_of_keys(edit rng: random.Rng) -> List<u8> {
-  var text = List<u8>()
-  for _ in 0..rng.below(14) {
-    match rng.below(9) {
-      0 | 1 => text.extend("-----BEGIN PRIVATE KEY-----")
-      2 => text.extend("-----END PRIVATE KEY" + "-".repeat(min(rng.below(12), 5)))
-      3 | 4 => {
-        alphabet = one_of(["Ab", `Zz9+/\`, "A0", "a+"], edit rng)
-        text.extend(drawn_from(alphabet, 57 + rng.below(6), edit rng))
-      }
-      5 | 6 => text.extend("a\n".repeat(47 + rng.below(5)))
-      7 => text.extend(drawn_from("\n\r =-", rng.below(3), edit rng))
-      else => text.append(any_stream(edit rng))
-    }
-  }
-
-  text
-}
-
-test "keys end where the model's do, wherever the chunks are cut" (seed: Int) {
-  var rng = random.new(seed)
-  for _ in 0..streams_per_seed {
-    text = any_stream_of_keys(edit rng)
-    expect (text, run_in_chunks(text, 4096, edit rng)) == (text, modeled(text))
-  }
-}
-
-test "whatever came before, the log is back after 50 ordinary lines" (seed: Int) {
-  var rng = random.new(seed)
-  for _ in 0..streams_per_seed {
-    text = concat([any_stream_of_keys(edit rng), any_stream(edit rng), "\n", "ok\n".repeat(50)])
-    var masker = Masker(rng.below(40))
-    _ = masker.feed(text)
-    expect (text, masker.status().is_inside_key) == (text, false)
-    expect masker.feed("back\n") == "back\n".bytes
-  }
-}
-
-test "no line of a key gets out, even with other lines among them" (seed: Int) {
-  var rng = random.new(seed)
-  before = any_stream_of_keys(edit rng).filter(byte => byte is not 'Z' | 'Q')
-  last = "-----END PRIVATE KEY----- "
-  var text = concat([before, last[..rng.below(last.size + 1)], "-----BEGIN PRIVATE KEY-----\n"])
-  for _ in 0..rng.below(120) {
-    text.extend("ok\n".repeat(one_of([0, 0, 1, 49], edit rng)))
-    text.extend("12:00 Zq{drawn_from("ZQq7+/", 58 + rng.below(20), edit rng)}\r\n")
-  }
-
-  text.extend("ZQ==\n-----END PRIVATE KEY-----")
-  expect not run_in_chunks(text, rng.below(40), edit rng).text.any(byte => byte is 'Z' | 'Q')
-}
-
-fn any_colour_codes(edit rng: random.Rng) -> Text {
-  var codes = ""
-  for _ in 0..rng.below(3) {
-    codes.add("\u{1b}[{drawn_from("0123456789;", rng.below(12), edit rng)}m")
-  }
-
-  codes
 }
 
 // A ~ stands for a place where codes may be, and a § for the value.
@@ -403,7 +235,7 @@ test "the token after a scheme doesn't get out, in any field that holds tokens" 
   }
 }
 
-// This one doesn't rest on the model either.
+// This one doesn't rest on the model.
 test "only the indents and line endings of a value's later lines get out" (seed: Int) {
   var rng = random.new(seed)
   for _ in 0..streams_per_seed {
@@ -437,7 +269,19 @@ test "only the indents and line endings of a value's later lines get out" (seed:
 
     // An "s" could start a prefix.
     if limit == 0 { expected = expected.replace("secrets", "█ecrets") }
-    expect (text, out.utf8_lossy().replace("[REDACTED]", "█")) == (text, expected + last)
+    expect (text, readable(out)) == (text, expected + last)
+  }
+}
+
+// These are about cards.
+
+test "with the last four digits shown or not, the text and the counts are the model's" (seed: Int) {
+  var rng = random.new(seed)
+  added = ["Z.Q".bytes]
+  for _ in 0..streams_per_seed {
+    (text, shows_last_four) = (any_stream_of_cards(edit rng), rng.below(4) > 0)
+    actual = run_in_chunks(text, 4096, edit rng, added, shows_last_four)
+    expect (text, actual) == (text, modeled(text, added, shows_last_four))
   }
 }
 
@@ -455,10 +299,22 @@ test "timings printed in full pass unchanged and uncounted" (seed: Int) {
   }
 }
 
-// These often repeat, begin one another and lie inside one another.
-fn any_prefixes(edit rng: random.Rng) -> List<Text> {
-  List.filled_by(1 + rng.below(6), _ => "a" + drawn_from("a_.", 2 + rng.below(4), edit rng))
+test "a card or a token is hidden just the same, however its quotes are written" (seed: Int) {
+  var rng = random.new(seed)
+  for _ in 0..streams_per_seed {
+    quote = one_of([`\x22`, `\u0022`, `\\x22`, `\\u0022`, `\x5C\x22`], edit rng)
+    form = one_of(["§", "ghp_§", "eyJ§.a.b", "Bearer §"], edit rng)
+    secret = if form == "§" { any_card(edit rng) } else { form.replace("§", "Zq".repeat(10)) }
+    (line, shows_last_four) = ("[~{secret}~, ~ok~]", rng.below(2) == 0)
+    plain = run([line.replace("~", `"`).bytes], shows_last_four: shows_last_four)
+    text = line.replace("~", quote)
+    actual = run_in_chunks(text, 4096, edit rng, shows_last_four: shows_last_four)
+    expect (text, actual.counts) == (text, plain.counts)
+    expect (text, shows_no_more_than(actual.text, plain.text.replace(`"`, quote))) == (text, true)
+  }
 }
+
+// These are about shaped tokens.
 
 test "added prefixes find what the model does, and only ever more" (seed: Int) {
   var rng = random.new(seed)
@@ -494,75 +350,37 @@ test "no part of a planted token gets out, whatever is around it and whatever th
   }
 }
 
-// A number of 13 to 19 digits with a valid check digit, in groups of any size that a card may have.
-fn any_card(edit rng: random.Rng) -> Text {
-  size = 13 + rng.below(7)
-  var card = drawn_from("3456", 1, edit rng), group = 1
-  for digit in 1..size {
-    if group >= 4 and rng.below(2) == 0 {
-      (card, group) = (card + drawn_from(" -", 1, edit rng), 0)
-    }
+// These are about private keys.
 
-    if digit < size - 1 { card.add(drawn_from("0123456789", 1, edit rng)) }
-    group += 1
-  }
-
-  List.filled_by(10, check => "{card}{check}").first_where(whole => model.is_card(whole))
-    else panic("one of ten check digits is valid")
-}
-
-test "a card or a token is hidden just the same, however its quotes are written" (seed: Int) {
+test "keys end where the model's do, wherever the chunks are cut" (seed: Int) {
   var rng = random.new(seed)
   for _ in 0..streams_per_seed {
-    quote = one_of([`\x22`, `\u0022`, `\\x22`, `\\u0022`, `\x5C\x22`], edit rng)
-    form = one_of(["§", "ghp_§", "eyJ§.a.b", "Bearer §"], edit rng)
-    secret = if form == "§" { any_card(edit rng) } else { form.replace("§", "Zq".repeat(10)) }
-    (line, shows_last_four) = ("[~{secret}~, ~ok~]", rng.below(2) == 0)
-    plain = run([line.replace("~", `"`).bytes], shows_last_four: shows_last_four)
-    text = line.replace("~", quote)
-    actual = run_in_chunks(text, 4096, edit rng, shows_last_four: shows_last_four)
-    expect (text, actual.counts) == (text, plain.counts)
-    expect (text, shows_no_more_than(actual.text, plain.text.replace(`"`, quote))) == (text, true)
+    text = any_stream_of_keys(edit rng)
+    expect (text, run_in_chunks(text, 4096, edit rng)) == (text, modeled(text))
   }
 }
 
-// Cards that touch and overlap one another, and stand inside and beside other secrets.
-fn any_stream_of_cards(edit rng: random.Rng) -> List<u8> {
-  neighbours =
-    " |-|,|\n|\\x22|\\u0022| 18| 4242|pwd=|a://u:|@|ghp_|Z.Q|Bearer |eyJ-|.a|abcd".split('|').list()
-  var text = List<u8>()
-  for _ in 0..rng.below(12) {
-    match rng.below(8) {
-      0 => text.append(any_stream(edit rng))
-      1..=3 => text.extend(any_card(edit rng) + drawn_from(" -", rng.below(2), edit rng))
-      else => text.extend(one_of(neighbours, edit rng))
-    }
-  }
-
-  text
-}
-
-test "with the last four digits shown or not, the text and the counts are the model's" (seed: Int) {
-  var rng = random.new(seed)
-  added = ["Z.Q".bytes]
-  for _ in 0..streams_per_seed {
-    (text, shows_last_four) = (any_stream_of_cards(edit rng), rng.below(4) > 0)
-    actual = run_in_chunks(text, 4096, edit rng, added, shows_last_four)
-    expect (text, actual) == (text, modeled(text, added, shows_last_four))
-  }
-}
-
-test "under a small limit, showing the last four digits only masks more than the model" (
-  seed: Int,
-) {
+test "whatever came before, the log is back after 50 ordinary lines" (seed: Int) {
   var rng = random.new(seed)
   for _ in 0..streams_per_seed {
-    (text, limit) = (any_stream_of_cards(edit rng), rng.below(32))
-    actual = run([text[..]], limit, shows_last_four: true)
-    expected = modeled(text, shows_last_four: true)
-    expect run_in_chunks(text, limit, edit rng, shows_last_four: true) == actual
-    expect Counts { ..actual.counts, overflows: 0 } == expected.counts
-    expect shows_no_more_than(actual.text, expected.text)
-    expect actual.counts.overflows > 0 or actual.text == expected.text
+    text = concat([any_stream_of_keys(edit rng), any_stream(edit rng), "\n", "ok\n".repeat(50)])
+    var masker = Masker(rng.below(40))
+    _ = masker.feed(text)
+    expect (text, masker.status().is_inside_key) == (text, false)
+    expect masker.feed("back\n") == "back\n".bytes
   }
+}
+
+test "no line of a key gets out, even with other lines among them" (seed: Int) {
+  var rng = random.new(seed)
+  before = any_stream_of_keys(edit rng).filter(byte => byte is not 'Z' | 'Q')
+  last = "-----END PRIVATE KEY----- "
+  var text = concat([before, last[..rng.below(last.size + 1)], "-----BEGIN PRIVATE KEY-----\n"])
+  for _ in 0..rng.below(120) {
+    text.extend("ok\n".repeat(one_of([0, 0, 1, 49], edit rng)))
+    text.extend("12:00 Zq{drawn_from("ZQq7+/", 58 + rng.below(20), edit rng)}\r\n")
+  }
+
+  text.extend("ZQ==\n-----END PRIVATE KEY-----")
+  expect not run_in_chunks(text, rng.below(40), edit rng).text.any(byte => byte is 'Z' | 'Q')
 }
