@@ -3,7 +3,8 @@
 
 part proofs/boundary
 
-import ../rules/field_name { ends_in_open_code, ends_with }
+import ../rules/colour as colour_rules { ends_in_open_code }
+import ../rules/ends { ends_with }
 import ../rules/shape as rules
 import ./colour { Code, code_after }
 

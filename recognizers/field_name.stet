@@ -2,6 +2,8 @@
 
 part proofs/field_name
 
+import ../rules/colour as colour_rules { before_open_code, ends_in_code, ends_in_open_code }
+import ../rules/ends { ends_in_any_case, ends_with }
 import ../rules/field_name as rules
 import ../rules/spelling as spelling_rules { ends_in_spelling }
 import ./colour { Code, code_after }

@@ -2,7 +2,7 @@
 
 part proofs/spelling
 
-import ../rules/field_name { ends_with }
+import ../rules/ends { ends_with }
 import ../rules/spelling as rules
 
 // How much of one the stream ends with. The last two are whole.

@@ -1,4 +1,5 @@
-// The rules for the five kinds of secret, taken together.
+// The rules for the six kinds of secret, taken together. Those for fields find two of the kinds,
+// passwords and tokens.
 
 import ../recognizers/prefixed { Prefix }
 import ../report { Ruling }

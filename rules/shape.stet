@@ -4,7 +4,7 @@
 import ../recognizers/prefixed { Prefix }
 import ../recognizers/shape { Shape }
 import ../report { Ruling }
-import ./field_name { ends_in_code }
+import ./colour { ends_in_code }
 import ./spelling { ends_in_spelled_quote }
 
 // A token is secret from the byte that completes it, and so is what was in doubt of it.

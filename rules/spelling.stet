@@ -1,6 +1,6 @@
 // How a quote or a backslash may be spelled out. This shares no code with the recognizer.
 
-import ./field_name { ends_with }
+import ./ends { ends_with }
 
 pub spec fn ends_in_spelled_quote(text: [u8]) -> Bool {
   ends_with(text, `\x22`) or ends_with(text, `\u0022`)
