@@ -77,12 +77,17 @@ proof fn spelling_is_passed(name: [u8], quote: [u8]) {
   claim field_name.before_gap(name + ['\\']) == field_name.before_gap(name)
 }
 
-proof fn value_takes_byte(text: [u8], at: Int, place: Place, next: Place, options: Options) {
+proof fn value_takes_byte(text: [u8], at: Int, place: Place, next: Place) {
   require 0 <= at < text.size, has_value_at(text[..at], place), place.leads_to(text[at], next)
   claim has_value_at(text[..at + 1], next)
-    and if place.is_secret(next) { is_found(text, at, options) }
+  claim if place.is_secret(next) {
+    every options: Options { is_found(text, at, options) }
+  }
 
   field.value_goes_on(text[..at], text[at], place, next)
+  prove if place.is_secret(next) {
+    every options: Options { is_found_by(text, at, at, options) }
+  }
 }
 
 proof fn gap_goes_on(text: [u8], separator: Int, end: Int) {
@@ -91,7 +96,7 @@ proof fn gap_goes_on(text: [u8], separator: Int, end: Int) {
 
   if end > separator + 1 {
     gap_goes_on(text, separator, end - 1)
-    value_takes_byte(text, end - 1, :in_gap, :in_gap, Options { prefixes: [] })
+    value_takes_byte(text, end - 1, :in_gap, :in_gap)
   } else {
     // The separator opens a value.
     field.value_opens(text[..separator], text[separator])
@@ -105,9 +110,9 @@ proof fn yaml_lead_begins(text: [u8], separator: Int, start: Int) {
 
   // The colon opens a value.
   field.value_opens(text[..separator], ':')
-  value_takes_byte(text, separator + 1, :after_colon, :in_yaml_gap, Options { prefixes: [] })
+  value_takes_byte(text, separator + 1, :after_colon, :in_yaml_gap)
   value_stays_at(text, separator + 2, start, :in_yaml_gap)
-  value_takes_byte(text, start, :in_yaml_gap, :in_yaml_lead, Options { prefixes: [] })
+  value_takes_byte(text, start, :in_yaml_gap, :in_yaml_lead)
 }
 
 proof fn found_in_value(
@@ -128,7 +133,7 @@ proof fn found_in_value(
   claim every at in start..end { is_found(text, at, options) }
 
   if start < end {
-    value_takes_byte(text, start, first, place, options)
+    value_takes_byte(text, start, first, place)
     found_in_value(text, start + 1, end, place, place, options)
   }
 }
@@ -140,7 +145,7 @@ proof fn value_stays_at(text: [u8], start: Int, end: Int, place: Place) {
 
   if end > start {
     value_stays_at(text, start, end - 1, place)
-    value_takes_byte(text, end - 1, place, place, Options { prefixes: [] })
+    value_takes_byte(text, end - 1, place, place)
   }
 }
 
@@ -157,36 +162,31 @@ proof fn plain_value_is_carried(text: [u8], start: Int, end: Int) {
   }
 
   if start < end {
-    value_takes_byte(text, start, :in_gap, place, Options { prefixes: [] })
+    value_takes_byte(text, start, :in_gap, place)
     value_stays_at(text, start + 1, end, place)
   }
 
   field.value_is_carried(text[..end], text[end], place)
 }
 
-proof fn lines_go_on(text: [u8], start: Int, end: Int, margin: Int) {
-  require 0 < start <= end <= text.size, text[start - 1] is '\r' | '\n'
-  require field.is_carried(text[..start], margin)
-  require every at in start..end { is_white(text[at]) or last_indent(text[..at]) > margin }
-  claim field.is_carried(text[..end], margin)
-  claim ends_in_indent(text[..end]) or last_indent(text[..end]) > margin
+proof fn lines_go_on(text: [u8], end: Int, at: Int) {
+  require is_under(text, end, at), field.is_carried(text[..end + 1], last_indent(text[..end]))
 
-  if end > start {
-    lines_go_on(text, start, end - 1, margin)
-    field.value_stays_carried(text[..end - 1], text[end - 1], margin)
+  spec margin = last_indent(text[..end])
+  claim field.is_carried(text[..at], margin)
+  claim ends_in_indent(text[..at]) or last_indent(text[..at]) > margin
+
+  if at > end + 1 {
+    lines_go_on(text, end, at - 1)
+    field.value_stays_carried(text[..at - 1], text[at - 1], margin)
   }
 }
 
 proof fn carried_lines_are_masked(text: [u8], limit: Size, end: Int, at: Int, options: Options) {
-  require 0 <= end < at < text.size, text[end] is '\r' | '\n'
-  require field.is_carried(text[..end + 1], last_indent(text[..end]))
-  require every i in end..=at {
-    is_white(text[i]) or last_indent(text[..i]) > last_indent(text[..end])
-  }
-
+  require is_under(text, end, at), field.is_carried(text[..end + 1], last_indent(text[..end]))
   claim ends_in_indent(text[..=at]) or is_masked(text, limit, at, at + 1, options)
 
-  lines_go_on(text, end + 1, at, last_indent(text[..end]))
+  lines_go_on(text, end, at)
   if not ends_in_indent(text[..=at]) {
     prove is_found_by(text, at, at, options)
     found_is_masked(text, limit, at, at + 1, options)
