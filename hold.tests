@@ -1,5 +1,5 @@
 import ./output { mask }
-import ./report { Report }
+import ./report { Report, Span }
 
 // Runs a script through a hold, and returns what came out. A lower-case letter is a clean byte, a
 // capital is a secret one, and a digit adds to the doubt. After a `!`, the doubt proves to be
@@ -82,15 +82,30 @@ test "a secret's spared bytes pass, unless something else masks them" {
     each((9, 0, "a{mask}45b"), (9, 1, "a{mask}4{mask}b"), (9, 5, "a{mask}b"), (4, 0, "a{mask}b"))
   var hold = Hold(limit)
   start = play(edit hold, "a12345")
-  hold.push('b', Report { secret_before, partly_secret_before: 5, spared: 2 })
+  span = Span { size: 5, spared: 2 }
+  hold.push('b', Report { ..each(Report { card: span }, Report { value: span }), secret_before })
   expect start + play(edit hold, "") == expected
 }
 
 test "spared bytes are held while they're still in doubt" {
   var hold = Hold(9)
   expect play(edit hold, "1234") == ""
-  hold.push('5', Report { partly_secret_before: 4, spared: 2, doubt: 5 })
+  hold.push('5', Report { value: Span { size: 4, spared: 2 }, doubt: 5 })
   expect play(edit hold, "") == mask and hold.size() == 3
-  hold.finish(Report { partly_secret_before: 5, spared: 2 })
+  hold.finish(Report { card: Span { size: 5, spared: 2 } })
   expect play(edit hold, "") == "45"
+}
+
+test "a merged report spares no byte that either one calls secret" {
+  (long, short) = (Span { size: 5, spared: 3 }, Span { size: 3, spared: 1 })
+  (one, other) = each(
+    (Report { card: long }, Report { value: short }),
+    (Report { value: long }, Report { value: short }),
+    (Report { card: short }, Report { card: long }),
+  )
+
+  var hold = Hold(9)
+  expect play(edit hold, "12345") == ""
+  hold.push('a', one.merged(other))
+  expect play(edit hold, "") == "{mask}5a"
 }

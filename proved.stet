@@ -88,7 +88,8 @@ pub spec fn is_found_by(text: [u8], at: Int, later: Int, options: Options) -> Bo
 
 pub spec fn covers(ruling: Ruling, later: Int, at: Int) -> Bool {
   later - ruling.secret_before <= at < later
-    or later - ruling.partly_secret_before <= at < later - ruling.spared
+    or ruling.card.covers(later, at)
+    or ruling.value.covers(later, at)
     or (at == later and ruling.is_secret)
 }
 

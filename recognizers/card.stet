@@ -3,7 +3,7 @@
 
 part proofs/card
 
-import ../report { Report }
+import ../report { Report, Span }
 import ../rules/card as rules
 import ../rules/spelling as spelling_rules { ends_in_spelled_quote }
 import ./spelling { Spelling, spelling_after, spelling_in }
@@ -105,7 +105,7 @@ pub fn Cards.skip(edit self, text: [u8], before: ProofOnly<List<u8>>) {
 }
 
 // `before` is all that has been read so far. Only the proofs look at it.
-pub fn Cards.read(edit self, byte: u8, before: ProofOnly<List<u8>>) -> Report {
+pub inline fn Cards.read(edit self, byte: u8, before: ProofOnly<List<u8>>) -> Report {
   claim result.follows(old @doubt, byte) and @doubt == result.doubt
   claim if (old self).has_read(before) {
     @has_read(before + [byte])
@@ -133,7 +133,7 @@ fn Cards.report_card(self, size: Size) -> Report {
   if size == 0 or not @shows_last_four { return Report { secret_before: size } }
 
   // Only the last group may be short, so at most one space or hyphen is among the four digits.
-  Report { partly_secret_before: size, spared: if @group_size >= 4 { 4 } else { 5 } }
+  Report { card: Span { size, spared: if @group_size >= 4 { 4 } else { 5 } } }
 }
 
 fn Cards.may_start_here(self) -> Bool {

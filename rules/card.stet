@@ -1,6 +1,6 @@
 // What a card is, as NOTES.md has it. This shares no code with the recognizer.
 
-import ../report { Ruling }
+import ../report { RuledSpan, Ruling }
 import ./spelling { ends_in_spelled_quote }
 
 // A card is settled by the byte after it, unless that's another digit.
@@ -8,7 +8,7 @@ pub spec fn ruling(before: [u8], byte: u8, shows_last_four: Bool) -> Ruling {
   size = if byte.is_digit() { 0 } else { longest_card(before) }
   doubtful = Ruling { doubt: doubt(before + [byte]) }
   if size > 0 and shows_last_four {
-    Ruling { ..doubtful, partly_secret_before: size, spared: tail_size(before, 4) }
+    Ruling { ..doubtful, card: RuledSpan { size, spared: tail_size(before, 4) } }
   } else {
     Ruling { ..doubtful, secret_before: size }
   }

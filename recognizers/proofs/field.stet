@@ -4,13 +4,8 @@ part of field
 pub spec fn Fields.has_read(self, text: [u8]) -> Bool {
   @name.has_read(text)
     and @readers == rules.open_values(text)
-    and (text.last() == '\\' or have_no_backslash(@readers))
     and @indent.has_read(text)
     and @later_lines.describes(rules.carried_values(text))
-}
-
-spec fn have_no_backslash(readers: [Reader]) -> Bool {
-  every reader in readers { reader.value.raw_backslashes == 0 }
 }
 
 // A claim can only call `read` on a copy.
