@@ -5,8 +5,8 @@ part proofs/proved
 import ./masker { Counts, Masker }
 import ./output { Marked, masked }
 import ./recognizers/all { Recognizers }
+import ./recognizers/extent { Place }
 import ./recognizers/field { has_value_at }
-import ./recognizers/field_value { Place }
 import ./recognizers/prefixed { Prefix }
 import ./recognizers/shape as shapes
 import ./report { Ruling }

@@ -24,6 +24,9 @@ pub table spelling_after(spelling: Spelling, byte: u8) -> Spelling {
   _            | _    => :outside
 }
 
+// Whether some of a spelling's letters and digits have come, but not all.
+pub fn Spelling.is_partial(self) -> Bool { self is not :outside | :begun | :quote | :backslash }
+
 // Reads a run of bytes. Only the last few matter.
 pub fn Spelling.skip(edit self, text: [u8], before: ProofOnly<List<u8>>) {
   claim if old self == spelling_in(before) { self == spelling_in(before + text) }

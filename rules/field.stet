@@ -32,7 +32,7 @@ pub spec fn newly_counted(before: [u8], byte: u8, kind: Kind) -> Int {
 }
 
 pub spec fn is_newly_counted(reader: Reader, byte: u8, kind: Kind) -> Bool {
-  reader.value.field.kind == kind and reader.report_on(byte).has_secret() and not reader.has_secret
+  reader.value.kind == kind and reader.report_on(byte).has_secret() and not reader.has_secret
 }
 
 pub spec fn open_values(text: [u8]) -> [Reader] {
@@ -73,7 +73,7 @@ pub spec fn starts_text(before: [u8], byte: u8) -> Bool {
 pub spec fn unfinished(readers: [Reader], indent: Int) -> [Carried] {
   readers
     .filter(reader => reader.value.is_unfinished())
-    .map(reader => Carried { kind: reader.value.field.kind, indent, has_secret: reader.has_secret })
+    .map(reader => Carried { kind: reader.value.kind, indent, has_secret: reader.has_secret })
 }
 
 // The values that go on to a line with this indent.
