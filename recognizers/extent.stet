@@ -106,7 +106,7 @@ pub type Extent {
 }
 
 pub fn Extent.new(field: Field) -> Extent {
-  Extent { field, ends_at_blank: not field.has_spaces, may_be_yaml: field.has_colon }
+  Extent { field, ends_at_blank: not field.is_header, may_be_yaml: field.has_colon }
 }
 
 pub fn Extent.rest_of_line(field: Field) -> Extent {

@@ -11,6 +11,7 @@ import ./field_name { Field, Name }
 import ./field_value { Reading, Value }
 import ./indent { Indent }
 import ./later_lines { LaterLines, Unfinished }
+import ./name_lookahead
 
 // Each open value takes time for every byte, so a hostile line could otherwise stall the stream.
 const max_open_values = 16
@@ -77,11 +78,13 @@ pub fn Fields.is_at_rest(self) -> Bool {
 // Reads a run of bytes in which no value starts.
 pub fn Fields.skip(edit self, text: [u8], before: ProofOnly<List<u8>>) {
   claim @passwords == old @passwords and @tokens == old @tokens and @doubt == old @doubt
-  claim if (old self).has_read(before) and (old self).is_at_rest() and field_name.is_quiet(text) {
+  claim if (old self).has_read(before)
+      and (old self).is_at_rest()
+      and name_lookahead.is_quiet(text) {
     @has_read(before + text) and finds_nothing(before, text)
   }
 
-  proof if @has_read(before) and @is_at_rest() and field_name.is_quiet(text) {
+  proof if @has_read(before) and @is_at_rest() and name_lookahead.is_quiet(text) {
     no_value_opens(self, before, text, text.size)
   }
 

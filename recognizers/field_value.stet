@@ -6,7 +6,8 @@ part proofs/field_value
 
 import ./colour { Code, code_after }
 import ./extent { Extent, Place, Verdict }
-import ./field_name { Field, Kind }
+import ./field_name { Field }
+import ./sensitive_names { Kind }
 import ./spelling { Spelling, spelling_after }
 
 // How a field reads `""` as one quote, as in a CSV cell.

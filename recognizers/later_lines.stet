@@ -2,7 +2,7 @@
 // isn't indented further than that one. This takes the same room however deeply they're nested.
 
 import ../rules/field as rules { Carried }
-import ./field_name { Kind }
+import ./sensitive_names { Kind }
 
 pub data Unfinished { kind: Kind, indent: Size }
 

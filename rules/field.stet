@@ -3,7 +3,8 @@
 // a slip there would be here too.
 
 import ../recognizers/field { Reader }
-import ../recognizers/field_name { Field, Kind }
+import ../recognizers/field_name { Field }
+import ../recognizers/sensitive_names { Kind }
 import ../report { RuledSpan, Ruling }
 import ./field_name as names
 import ./indent { ends_in_indent, is_white, last_indent }

@@ -21,8 +21,8 @@ spec fn is_quiet_up_to(text: [u8], size: Int) -> Bool {
   every at in 0..min(size, text.size) {
     (text[at] != '-' or text.get(at + 1) is some(next) and next != '-')
       and (text[at] != ':' or text.get(at + 1) is not some('/' | '\\'))
-      and (text[at] is not ':' | '=' | colour.escape or field_name.is_harmless(text[..at]))
-      and (text[at] != '_' or field_name.lacks_part(text[..=at]))
+      and (text[at] is not ':' | '=' | colour.escape or name_lookahead.is_harmless(text[..at]))
+      and (text[at] != '_' or name_lookahead.lacks_part(text[..=at]))
       and (not text[at].is_digit() or card.ends_soon(text, at))
   }
 }
@@ -32,7 +32,7 @@ proof fn quiet_for_each(text: [u8], size: Int) {
   require card.is_settled(text[..size]), text.get(size - 1) != '-'
 
   spec quiet = text[..size]
-  claim field_name.is_quiet(quiet)
+  claim name_lookahead.is_quiet(quiet)
     and url.is_quiet(quiet)
     and card.is_quiet(quiet)
     and key.is_quiet(quiet)

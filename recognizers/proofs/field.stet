@@ -31,13 +31,14 @@ pub spec fn has_no_value(text: [u8]) -> Bool {
 proof fn no_value_opens(fields: Fields, before: [u8], text: [u8], size: Int) {
   require fields.has_read(before),
     fields.is_at_rest(),
-    field_name.is_quiet(text),
+    name_lookahead.is_quiet(text),
     0 <= size <= text.size
   claim every at in 0..=size { has_no_value(before + text[..at]) }
 
   if size > 0 {
     no_value_opens(fields, before, text, size - 1)
-    fields.name.finds_nothing(before, text, size - 1)
+    fields.name.rests_after(before)
+    name_lookahead.finds_nothing(before, text, size - 1)
   }
 }
 
