@@ -2,7 +2,10 @@ part of boundary
 
 // Whether this is the state after reading `text`.
 pub spec fn Boundary.has_read(self, text: [u8]) -> Bool {
-  @is_here == rules.may_start_after(text) and is_code_of(@code, text) and @escape.ends(text)
+  @is_here == rules.may_start_after(text)
+    and is_code_of(@code, text)
+    and @escape.ends(text)
+    and @spelling == spelling_in(text)
 }
 
 spec fn is_code_of(code: Code, text: [u8]) -> Bool {
@@ -13,8 +16,6 @@ spec fn is_code_of(code: Code, text: [u8]) -> Bool {
 spec fn Escape.ends(self, text: [u8]) -> Bool {
   lacking = if self is :lacks_hex_digits(count) { count } else { 0 }
   (self is :backslash) == (text.last() == '\\')
-    and (self is :x) == ends_with(text, `\x`)
-    and (self is :x2) == ends_with(text, `\x2`)
     and (self is :whole) == rules.ends_in_escape(text)
     and (self is :lacks_hex_digits(_)) == (1 <= lacking <= 4)
     and (lacking == 4) == rules.ends_in_unicode(text, 0)
