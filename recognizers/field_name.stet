@@ -3,10 +3,10 @@
 part proofs/field_name
 
 import ../rules/colour as colour_rules { before_open_code, ends_in_code, ends_in_open_code }
-import ../rules/ends { ends_in_any_case, ends_with }
 import ../rules/field_name as rules
 import ./colour { Code, code_after }
-import ./sensitive_names { Ending, Kind, harmless_words, password_part }
+import ./letters { Letters, Meaning }
+import ./sensitive_names { Kind }
 import ./spelling { Spelling, spelling_after, spelling_in }
 
 // What surrounds a field, which decides what can end its value.
@@ -25,9 +25,6 @@ pub data Field {
   is_spelled: Bool,
 }
 
-// More than any ending has.
-const letters_kept = 32
-
 // What the gap between a name and its "=" or ":" can have, apart from colour codes and spellings.
 pub fn is_gap(byte: u8) -> Bool { byte is '"' | '\'' | ' ' | '\t' | '\\' | ']' }
 
@@ -35,15 +32,7 @@ pub fn is_gap(byte: u8) -> Bool { byte is '"' | '\'' | ' ' | '\t' | '\\' | ']' }
 pub fn is_filler(byte: u8) -> Bool { byte is '0'..='9' | '_' | '-' | '.' or is_gap(byte) }
 
 pub type Name {
-  // The last letters of the name that's being read, in lower case.
-  letters: List<u8> = [],
-  // How many letters its last word has, and whether a capital would start another.
-  word_size: Size = 0,
-  ends_in_small_letter: Bool = false,
-  // How many of the first bytes of "password_" the name ends with, and whether it has had
-  // them all since its last ".".
-  part_size: Size = 0,
-  has_part: Bool = false,
+  letters: Letters = Letters(),
   syntax: Syntax = :plain,
   // Whether the name has ended, so that only its "=" or ":" can still come.
   is_over: Bool = false,
@@ -59,7 +48,7 @@ pub type Name {
 
 pub fn Name.new() -> Name { Name {} }
 
-pub fn Name.is_at_rest(self) -> Bool { @code is :outside and not @has_part }
+pub fn Name.is_at_rest(self) -> Bool { @code is :outside and not @letters.has_part }
 
 // Reads the stream's next byte, and returns the field whose value it introduces, if any.
 // `before` is all that has been read so far. Only the proofs look at it.
@@ -73,7 +62,6 @@ pub inline fn Name.read(edit self, byte: u8, before: ProofOnly<List<u8>>) -> Fie
   }
 
   proof after_byte(before, byte)
-  proof part_after_byte(before, byte)
   proof gap_after_byte(before, byte)
   proof spelling.is_whole(rules.before_gap(before))
   previous = replace(edit @last_byte, byte)
@@ -89,7 +77,8 @@ pub inline fn Name.read(edit self, byte: u8, before: ProofOnly<List<u8>>) -> Fie
   match byte {
     'a'..='z' | 'A'..='Z' | '0'..='9' | '_' | '-' | '.' => {
       if @is_over { @start_next(previous, byte, before) }
-      @extend(byte)
+      if @spelling is not :outside { @spelling = spelling_after(@spelling, byte) }
+      @letters.add(byte, before)
     }
     '"' | '\'' => {
       (@syntax, @is_over) = (:json, true)
@@ -151,10 +140,6 @@ fn always_restarts(byte: u8) -> Bool {
   not byte.is_letter() and not is_filler(byte) and byte is not colour.escape | '[' | ';'
 }
 
-fn part_size_after(size: Size, byte: u8) -> Size {
-  if password_part.get(size) == byte { size + 1 } else { Int(byte == password_part[0]) }
-}
-
 // Starts a name that follows another's gap.
 fn Name.start_next(edit self, previous: u8, byte: u8, before: ProofOnly<List<u8>>) {
   may_be_spelling = previous == '\\' and byte is 'x' | 'u'
@@ -163,22 +148,8 @@ fn Name.start_next(edit self, previous: u8, byte: u8, before: ProofOnly<List<u8>
   if may_be_spelling { (@spelling, @earlier) = (:begun, earlier) }
 }
 
-inline fn Name.extend(edit self, byte: u8) {
-  if @spelling is not :outside { @spelling = spelling_after(@spelling, byte) }
-  @part_size = part_size_after(@part_size, byte.lower_ascii())
-  @has_part = (@has_part and byte != '.') or @part_size == password_part.size
-  if not byte.is_letter() or (@ends_in_small_letter and byte is 'A'..='Z') { @word_size = 0 }
-  @ends_in_small_letter = byte is 'a'..='z'
-  if not byte.is_letter() { return }
-
-  @word_size += 1
-  if @letters.size == 2 * letters_kept { @letters.remove_range(0, letters_kept) }
-  @letters.push(byte.lower_ascii())
-}
-
 fn Name.restart(edit self, syntax: Syntax) {
   @letters.clear()
-  (@word_size, @ends_in_small_letter, @part_size, @has_part) = (0, false, 0, false)
   (@syntax, @is_over, @is_doubled, @code) = (syntax, false, false, :outside)
   (@spelling, @earlier) = (:outside, none)
 }
@@ -187,11 +158,7 @@ fn Name.field(self, separator: u8, before: ProofOnly<List<u8>>) -> Field? {
   proved require separator is '=' | ':'
   claim if @describes(before) { result == rules.field_through_spellings(before, separator) }
 
-  proof if @describes(before) {
-    same_endings(@letters, rules.name_letters(rules.before_gap(before)))
-    spelling.is_whole(rules.before_gap(before))
-  }
-
+  proof spelling.is_whole(rules.before_gap(before))
   has_colon = separator == ':'
   if @spelling is :quote | :backslash {
     field = try @earlier
@@ -205,16 +172,6 @@ fn Name.field(self, separator: u8, before: ProofOnly<List<u8>>) -> Field? {
   }
 
   syntax = if (@syntax, separator) is (:query, '=') | (:json, ':') { @syntax } else { :plain }
-  (kind, is_header) = try @meaning()
+  Meaning { kind, is_header } = try @letters.meaning(before)
   Field { kind, syntax, is_header, has_colon, is_doubled: @is_doubled, is_spelled: false }
-}
-
-// What kind of secret a sensitive name is for, and whether it's a header's.
-fn Name.meaning(self) -> (Kind, Bool)? {
-  if Ending.all.first_where(ending => @letters.ends_with(ending.name)) is some(ending)
-      and not harmless_words.any(word => @word_size == word.size and @letters.ends_with(word)) {
-    return (ending.kind, ending.is_header)
-  }
-
-  if @has_part { (:password, false) } else { none }
 }

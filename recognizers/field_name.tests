@@ -1,3 +1,6 @@
+import ./letters { letters_kept }
+import ./sensitive_names { Ending }
+
 // The field that a text's last byte introduces.
 fn field_after(text: Str) -> Field? {
   var name = Name(), field: Field? = none
