@@ -58,5 +58,5 @@ fn Boundary.follow(edit self, byte: u8) {
   @code = if byte == colour.escape { :after_escape } else { code_after(@code, byte) else :outside }
   @escape = @escape.after(byte)
   @spelling = spelling_after(@spelling, byte)
-  @is_here = @is_here or ends_code or @escape is :whole or @spelling is :quote
+  @is_here = @is_here or ends_code or @escape is :whole or @spelling.is_quote()
 }

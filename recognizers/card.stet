@@ -137,7 +137,7 @@ fn Cards.report_card(self, size: Size) -> Report {
 }
 
 fn Cards.may_start_here(self) -> Bool {
-  (@group_size == 0 and not @is_fraction) or @spelling is :quote
+  (@group_size == 0 and not @is_fraction) or @spelling.is_quote()
 }
 
 fn Cards.add_digit(edit self, digit: Digit, before: ProofOnly<List<u8>>) {

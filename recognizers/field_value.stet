@@ -77,6 +77,8 @@ fn Value.break_off_code(edit self, byte: u8) -> Bool {
 }
 
 fn Value.break_off_spelling(edit self, byte: u8) -> Bool {
+  if @spelling is :outside { return false }
+
   next = spelling_after(@spelling, byte)
   is_broken = (@spelling.is_partial() and next is :outside | :begun)
     or (@awaits_spelled_quote and next is :outside)
@@ -120,11 +122,11 @@ fn Value.decode_spelling(edit self) -> Verdict {
       if not @may_begin_spelling() { @spelling = :outside }
       verdict
     }
-    :quote => {
+    _ if @spelling.is_quote() => {
       (@is_spelled, @awaits_spelled_quote) = (true, false)
       @extent.read('"')
     }
-    :backslash => {
+    _ if @spelling.is_backslash() => {
       @awaits_spelled_quote = not @is_spelled
       @extent.read('\\')
     }

@@ -10,8 +10,9 @@ pub spec fn spelling_in(text: [u8]) -> Spelling {
   if ends_with(text, `\u0`) { return :u0 }
   if ends_with(text, `\u00`) { return :u00 }
   if ends_with(text, `\u002`) { return :u002 }
-  if rules.ends_in_spelled_quote(text) { return :quote }
-  if rules.ends_in_spelled_backslash(text) { :backslash } else { :outside }
+  if ends_with(text, `\x22`) { return :x22 }
+  if ends_with(text, `\u0022`) { return :u0022 }
+  if ends_with(text, `\x5C`) { :x5c } else { :outside }
 }
 
 pub proof fn after_byte(before: [u8], byte: u8) {
@@ -19,6 +20,15 @@ pub proof fn after_byte(before: [u8], byte: u8) {
 }
 
 pub proof fn is_whole(text: [u8]) {
-  claim (spelling_in(text) is :quote) == rules.ends_in_spelled_quote(text)
-  claim (spelling_in(text) is :backslash) == rules.ends_in_spelled_backslash(text)
+  claim spelling_in(text).is_quote() == rules.ends_in_spelled_quote(text)
+  claim spelling_in(text).is_backslash() == rules.ends_in_spelled_backslash(text)
+}
+
+pub proof fn letters_end(text: [u8]) {
+  spec letters = spelling_in(text).letters.bytes
+  claim if spelling_in(text) is not :outside {
+    ends_with(text, letters) and text.get(text.size - letters.size - 1) == '\\'
+  }
+
+  claim every letter in letters { letter is '0'..='9' | 'x' | 'u' | 'C' }
 }
