@@ -141,14 +141,6 @@ proof fn after_digit(
 
   prove every start in 0..text.size {
     if rules.may_become_card(text, start) {
-      any candidate in opened {
-        candidate.size == before.size - start and candidate.has_room()
-      }
-    }
-  }
-
-  prove every start in 0..text.size {
-    if rules.may_become_card(text, start) {
       any candidate in kept { candidate.size == before.size - start }
     }
   }

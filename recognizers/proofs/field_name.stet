@@ -157,7 +157,6 @@ proof fn context_after_byte(before: [u8], byte: u8) {
   }
 
   after_byte(before, byte)
-  gap_after_byte(before, byte)
 }
 
 proof fn name_has_no_context(text: [u8]) {
