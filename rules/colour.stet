@@ -1,4 +1,4 @@
-// What a colour code is, as README.md has it. This shares no code with the recognizer.
+// What a colour code is, as NOTES.md has it. This shares no code with the recognizer.
 
 pub spec fn ends_in_code(text: [u8]) -> Bool {
   text.last() == 'm' and ends_in_open_code(text[..text.size - 1])

@@ -1,5 +1,5 @@
-// Which "=" or ":" follows a sensitive name, as README.md and NOTES.md have it. This shares no code
-// with the recognizer.
+// Which "=" or ":" follows a sensitive name, as NOTES.md has it. This shares no code with the
+// recognizer.
 
 import ../recognizers/field_name { Field, Syntax }
 import ./colour { before_open_code, ends_in_code }

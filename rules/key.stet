@@ -1,5 +1,5 @@
-// Where a private key begins and ends, as README.md and NOTES.md have it. This shares no code with
-// the recognizer.
+// Where a private key begins and ends, as NOTES.md has it. This shares no code with the
+// recognizer.
 
 import ../report { Ruling }
 

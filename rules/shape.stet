@@ -1,5 +1,4 @@
-// What a shaped token is, as README.md and NOTES.md have it. This shares no code with the
-// recognizer.
+// What a shaped token is, as NOTES.md has it. This shares no code with the recognizer.
 
 import ../recognizers/prefixed { Prefix }
 import ../recognizers/shape { Shape }

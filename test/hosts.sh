@@ -49,3 +49,9 @@ test "$status" = 2
 test ! -s tmp/sent
 grep -q 'prefix 2 ' tmp/error
 test "$(grep -c "$body" tmp/error)" = 0
+
+# README.md's Go program prints what's shown under it.
+block() { sed -n '/^### From Go/,$p' README.md | sed '1,/^```'"$1"'$/d' | sed '/^```$/,$d'; }
+block go > tmp/example.go
+(cd go && go run ../tmp/example.go) > tmp/sent
+block text | cmp - tmp/sent

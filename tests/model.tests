@@ -1,5 +1,5 @@
 // A slow, plain masker that sees the whole text at once and looks ahead as it likes. It follows
-// the rules in README.md and NOTES.md, has no holding limit, and shares no code with the library.
+// the rules in NOTES.md, has no holding limit, and shares no code with the library.
 
 pub type Kind = password | token | url_password | card | private_key | shaped_token
 

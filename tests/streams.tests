@@ -1,4 +1,4 @@
-// Tries the rules in README.md and NOTES.md on generated streams, which are cut at random.
+// Tries the rules in NOTES.md on generated streams, which are cut at random.
 
 import random
 import ../masker { Counts, Masker }
