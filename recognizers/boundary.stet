@@ -10,15 +10,25 @@ import ./spelling { Spelling, spelling_after, spelling_in }
 
 const alphanumeric = ascii_set_where(byte => byte is 'a'..='z' | 'A'..='Z' | '0'..='9')
 
-// How much of an escape has just been read. `\x22` is left to Spelling.
-type Escape = nothing | backslash | lacks_hex_digits(Size) | whole
+// How much of an escape has just been read.
+type Escape = nothing | in_spelling(Spelling) | lacks_hex_digits(Size) | whole
 
 fn Escape.after(self, byte: u8) -> Escape {
   match (self, byte) {
-    (_, '\\') => :backslash
+    (_, '\\') => :in_spelling(:begun)
     (_, '%') => :lacks_hex_digits(2)
-    (:backslash, 'n' | 'r' | 't') => :whole
-    (:backslash, 'u') => :lacks_hex_digits(4)
+    (:in_spelling(:begun), 'n' | 'r' | 't') => :whole
+    (:in_spelling(:begun), 'u') => :lacks_hex_digits(4)
+    (:in_spelling(so_far), _) => {
+      next = spelling_after(so_far, byte)
+      if next.is_quote() {
+        :whole
+      } else if next.is_partial() {
+        :in_spelling(next)
+      } else {
+        :nothing
+      }
+    }
     (:lacks_hex_digits(count), '0'..='9' | 'a'..='f' | 'A'..='F') => {
       if count > 1 { :lacks_hex_digits(count - 1) } else { :whole }
     }
@@ -31,7 +41,6 @@ pub type Boundary {
   pub readonly is_here: Bool = true,
   code: Code = :outside,
   escape: Escape = :nothing,
-  spelling: Spelling = :outside,
 }
 
 pub fn Boundary.new() -> Boundary { Boundary {} }
@@ -45,18 +54,10 @@ pub inline fn Boundary.read(edit self, byte: u8, before: ProofOnly<List<u8>>) {
   proof spelling.after_byte(before, byte)
   proof spelling.is_whole(before + [byte])
   @is_here = not alphanumeric.has(byte)
-  if @is_following() or byte is '\\' | '%' | colour.escape { @follow(byte) }
-}
+  if @code is :outside and @escape is :nothing and byte is not '\\' | '%' | colour.escape { return }
 
-// Whether a colour code, an escape or a spelling has begun.
-inline fn Boundary.is_following(self) -> Bool {
-  @code is not :outside or @escape is not :nothing or @spelling is not :outside
-}
-
-fn Boundary.follow(edit self, byte: u8) {
   ends_code = @code is :in_parameters and byte == 'm'
   @code = if byte == colour.escape { :after_escape } else { code_after(@code, byte) else :outside }
   @escape = @escape.after(byte)
-  @spelling = spelling_after(@spelling, byte)
-  @is_here = @is_here or ends_code or @escape is :whole or @spelling.is_quote()
+  @is_here = @is_here or ends_code or @escape is :whole
 }

@@ -107,13 +107,13 @@ pub spec fn may_start_after(text: [u8]) -> Bool {
   text.last() is not some('a'..='z' | 'A'..='Z' | '0'..='9')
     or ends_in_code(text)
     or ends_in_escape(text)
-    or ends_in_spelled_quote(text)
 }
 
 pub spec fn ends_in_escape(text: [u8]) -> Bool {
   (text.get(text.size - 2) == '\\' and text.last() is some('n' | 'r' | 't'))
     or ends_in_unicode(text, 4)
     or ends_in_percent(text, 2)
+    or ends_in_spelled_quote(text)
 }
 
 pub spec fn ends_in_unicode(text: [u8], digits: Int) -> Bool {
