@@ -131,6 +131,8 @@ proof fn after_digit(
   spec counted_to = rules.counted_to(before)
   after_byte(before, u8(digit + '0'))
   spelling.is_whole(before)
+
+  // A new candidate goes last, and dropping some leaves the rest in order.
   prove is_oldest_first(opened)
   prove is_oldest_first(kept)
   prove every i in 0..kept.size {
